@@ -1,0 +1,14 @@
+# Notes
+
+## Open questions
+- **What counts as a candidate?** The spec doesn't list them. Here they are a chipped tooth on any gear, a bent tooth on any gear, and a worn pair in any mesh. Which tooth it is doesn't count, since that only shifts the rhythm.
+- **Can a toy have several faults?** The spec speaks of "its fault", so each toy has one.
+- **Does one new gear mend a worn pair?** Here it silences the click, but the job is done only when both gears are replaced.
+
+## Rules that must always hold
+1. **The gears are where the arithmetic says.** Their positions follow from the tooth counts and the crank's step alone, and cranking back undoes cranking forward exactly.
+2. **Every click is real.** It comes from the fault that was fixed before I began, and nothing that I do moves that fault.
+3. **I never have to guess.** No other candidate on the diagram could make the rhythm that I hear, whichever of its teeth were damaged.
+4. **The covers are few, but enough.** I can't open more than the job allows, and that's always enough to reach the damage.
+5. **I win by mending.** The drummer is mended when every damaged gear is replaced, and not before.
+6. **A closed cover keeps its secret** until the job is over.
