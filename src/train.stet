@@ -1,0 +1,126 @@
+// A train of gears, and where each one stands at any step of the crank.
+//
+// One step moves the crank's gear by one tooth. A gear is only ever fitted if each of its teeth
+// takes a whole number of steps, so all positions are integers and nothing is rounded.
+
+pub const min_teeth = 8
+pub const max_teeth = 30
+
+// The most steps that any gear takes for one turn.
+pub const max_turn = 120
+
+pub type Teeth = Int where min_teeth <= it <= max_teeth
+type Pace = Int where 1 <= it <= max_turn
+
+// The sides of a gear on the diagram, in clockwise order.
+pub table Side | across: Int | down: Int {
+  top          | 0           | -1
+  right        | 1           | 0
+  bottom       | 0           | 1
+  left         | -1          | 0
+}
+
+pub table opposite(side: Side) -> Side {
+  :top    => :bottom
+  :right  => :left
+  :bottom => :top
+  :left   => :right
+}
+
+// What turns a gear. The side is the one that faces its driver.
+pub type Drive = crank | mesh(driver: Size, side: Side) | shaft(driver: Size, side: Side)
+
+pub data Gear {
+  teeth: Teeth,
+  pace: Pace,          // steps of the crank for each tooth
+  is_clockwise: Bool,  // while the crank goes forward
+  drive: Drive,
+}
+
+// Returns how many steps of the crank turn this gear once.
+pub fn Gear.turn(self) -> Int { @teeth * @pace }
+
+// Returns how many steps this gear is into its turn.
+pub fn Gear.position(self, step: Int) -> Int {
+  claim 0 <= result < @turn()
+
+  step.floor_mod(@turn())
+}
+
+// Returns the tooth that's at this side at step 0. Teeth are numbered in the order that they pass
+// while the crank goes forward, from the one that starts at the top.
+pub fn Gear.seat(self, side: Side) -> Int {
+  claim 0 <= result < @teeth
+
+  quarters = if @is_clockwise { (4 - Int(side)) % 4 } else { Int(side) }
+  quarters * @teeth / 4
+}
+
+// Returns the tooth that's at this side, or none if the side is between two teeth.
+pub fn Gear.tooth_at(self, side: Side, step: Int) -> Int? {
+  moved = @position(step)
+  if moved % @pace != 0 { return none }
+  (@seat(side) + moved / @pace) % @teeth
+}
+
+// The first gear is on the crank, and every other comes after its driver.
+pub type Train { pub readonly gears: List<Gear> }
+  // Every gear turns as its driver and the tooth counts say.
+  claim @gears.size >= 1
+  claim every at, gear in @gears { follows_its_driver(@gears, at, gear) }
+
+spec fn follows_its_driver(gears: [Gear], at: Int, gear: Gear) -> Bool {
+  match gear.drive {
+    :crank => at == 0 and gear.turn() == gear.teeth and gear.is_clockwise
+    :mesh(driver, _) => driver < at < gears.size
+      and gear.turn() * gears[driver].teeth == gears[driver].turn() * gear.teeth
+      and gear.is_clockwise != gears[driver].is_clockwise
+    :shaft(driver, _) => driver < at < gears.size
+      and gear.turn() == gears[driver].turn()
+      and gear.is_clockwise == gears[driver].is_clockwise
+  }
+}
+
+pub type Misfit = too_slow | uneven_pace
+
+pub fn Train.new(teeth: Teeth) -> Train {
+  Train { gears: [Gear { teeth, pace: 1, is_clockwise: true, drive: :crank }] }
+}
+
+// Adds a gear that meshes with this side of `driver`.
+pub fn Train.add_meshed(edit self, driver: Size, side: Side, teeth: Teeth) {
+  require driver < @gears.size
+
+  Gear { pace, is_clockwise, .. } = @gears[driver]
+  if teeth * pace > max_turn { fail Misfit.too_slow }
+  drive = Drive.mesh(driver, opposite(side))
+  @gears.push(Gear { teeth, pace, is_clockwise: not is_clockwise, drive })
+}
+
+// Adds a gear to the shaft of `driver`. The diagram draws it on this side.
+pub fn Train.add_on_shaft(edit self, driver: Size, side: Side, teeth: Teeth) {
+  require driver < @gears.size
+
+  turn = @gears[driver].turn()
+  is_clockwise = @gears[driver].is_clockwise
+  if turn % teeth != 0 { fail Misfit.uneven_pace }
+  drive = Drive.shaft(driver, opposite(side))
+  @gears.push(Gear { teeth, pace: turn / teeth, is_clockwise, drive })
+}
+
+// Returns whether another gear meshes with this side of a gear.
+pub fn Train.has_mesh(self, gear: Size, side: Side) -> Bool {
+  require gear < @gears.size
+
+  @gears[gear].drive is :mesh(_, facing) and facing == side
+    or @gears.any(other => other.drive == :mesh(gear, opposite(side)))
+}
+
+// A step forward moves a gear on by one place in its turn, and a step back moves it back by one.
+pub proof fn a_step_moves_one_place(gear: Gear, step: Int) {
+  require step < Int.max_value()
+
+  claim gear.position(0) == 0
+  claim gear.position(step + 1)
+    == if gear.position(step) == gear.turn() - 1 { 0 } else { gear.position(step) + 1 }
+}
