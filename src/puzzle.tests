@@ -1,0 +1,32 @@
+import ./fault { Candidate, Kind }
+import ./samples { sample_train }
+
+fn fault_of(kind: Kind, gear: Size, tooth: Size = 0, driver_tooth: Size = 0) -> Fault {
+  Fault { candidate: Candidate { kind, gear }, tooth, driver_tooth }
+}
+
+test "a hidden fault with a rhythm of its own is offered" {
+  puzzle = Puzzle.offer(sample_train(), fault_of(:chipped, 3, 7), [0], 1)
+  expect puzzle.damaged_tooth(3) == 7 and puzzle.damaged_tooth(2) is none
+}
+
+test "a fault that sounds like another candidate isn't offered" {
+  fault = Candidate { kind: :worn, gear: 3 }.engaged_at(sample_train(), 0) else panic("no teeth")
+  expect Puzzle.offer(sample_train(), fault, [0], 2) fails :mistakable
+}
+
+test "worn teeth that never meet aren't offered" {
+  var train = Train.new(12)
+  train.add_meshed(0, :right, 16)
+  expect Puzzle.offer(train, fault_of(:worn, 1, 4, 10), [], 2) fails :silent
+  expect Puzzle.offer(train, fault_of(:worn, 1, 4, 9), [], 2).covers_allowed == 2
+}
+
+test "nor is a fault that's impossible, visible, out of reach or too slow" {
+  train = sample_train()
+  expect Puzzle.offer(train, fault_of(:chipped, 3, 12), [0], 1) fails :no_such_teeth
+  expect Puzzle.offer(train, fault_of(:chipped, 3), [0, 3], 1) fails :in_plain_sight
+  expect Puzzle.offer(train, fault_of(:worn, 4), [2], 2) fails :in_plain_sight
+  expect Puzzle.offer(train, fault_of(:worn, 4), [0], 1) fails :too_few_covers
+  expect Puzzle.offer(train, fault_of(:worn, 4), [0], 2) fails :too_slow
+}
