@@ -13,6 +13,9 @@ pub type Puzzle {
   pub readonly covers_allowed: Size,
 }
   claim @fault.is_on(@train)
+  claim @covers_allowed >= damaged_count(@fault)
+  // No damage shows through a window.
+  claim every gear in @windows { @fault.damaged_tooth(@train, gear) is none }
 
 pub type Unfair = no_such_teeth | silent | too_slow | mistakable | in_plain_sight | too_few_covers
 

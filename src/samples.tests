@@ -1,4 +1,6 @@
 // Toys that several modules' tests share.
+import ./fault { Candidate, Fault }
+import ./puzzle { Puzzle }
 import ./train { Train }
 
 //  A 12 >< B 16 == C 8 >< E 15
@@ -13,4 +15,21 @@ pub fn sample_train() -> Train {
   train.add_meshed(2, :bottom, 12)
   train.add_meshed(2, :right, 15)
   train
+}
+
+// D is chipped, and clicks at every multiple of 24 steps.
+pub fn chipped_puzzle(covers_allowed: Size = 2) -> Puzzle {
+  fault = Fault { candidate: Candidate { kind: :chipped, gear: 3 }, tooth: 0 }
+  Puzzle.offer(sample_train(), fault, [0], covers_allowed)
+}
+
+//  A 10 >< B 12 >< C 16
+//
+// B and C are worn, and click at step 5 and every 48 steps from there.
+pub fn worn_puzzle() -> Puzzle {
+  var train = Train.new(10)
+  train.add_meshed(0, :right, 12)
+  train.add_meshed(1, :right, 16)
+  fault = Candidate { kind: :worn, gear: 2 }.engaged_at(train, 5) else panic("no teeth meet")
+  Puzzle.offer(train, fault, [], 2)
 }

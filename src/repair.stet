@@ -1,0 +1,142 @@
+// One toy on the bench: cranking it, opening its covers and replacing its gears.
+//
+// The puzzle is private, so the screen can learn of the fault only as the player does.
+import ./fault { Direction, Fault, Kind }
+import ./puzzle { Puzzle }
+import ./train { Train }
+
+type Cover = window | closed | open | replaced
+
+pub data Click { step: Int, direction: Direction }
+
+// What the player can see of a gear.
+pub type Sight = hidden | sound | damaged(kind: Kind, tooth: Size) | replaced
+
+pub type Outcome = in_progress | mended | out_of_covers
+
+pub type Refusal = job_is_over | already_visible | no_covers_left | still_covered | not_damaged
+
+pub type Repair {
+  puzzle: Puzzle,
+  covers: List<Cover>,
+  pub readonly step: Int = 0,
+  pub readonly last_click: Click? = none,
+}
+  claim @covers.size == @puzzle.train.gears.size
+  claim every gear, cover in @covers { cover is not :window or @puzzle.damaged_tooth(gear) is none }
+  // No more covers are ever open than the job allows.
+  claim opened_count(@covers) <= @puzzle.covers_allowed
+  // Nothing that the player does changes the toy or its fault.
+  claim every method { @puzzle == old @puzzle }
+
+fn opened_count(covers: [Cover]) -> Int { covers.count(cover => cover is :open | :replaced) }
+
+pub fn Repair.new(take puzzle: Puzzle) -> Repair {
+  claim result.puzzle == puzzle and result.step == 0
+  claim result.covers_left() == puzzle.covers_allowed
+
+  covers = List.filled_by(puzzle.train.gears.size, gear => {
+    if puzzle.windows.has(gear) { Cover.window } else { Cover.closed }
+  })
+
+  Repair { puzzle, covers }
+}
+
+pub fn Repair.train(self) -> read Train { @puzzle.train }
+
+pub fn Repair.gear_count(self) -> Size { @covers.size }
+
+pub fn Repair.covers_allowed(self) -> Size { @puzzle.covers_allowed }
+
+pub fn Repair.covers_left(self) -> Size { @puzzle.covers_allowed - opened_count(@covers) }
+
+// Turns the crank by one step, and returns whether the toy clicked. A worn tooth is silent once its
+// partner has been replaced.
+pub fn Repair.crank(edit self, direction: Direction) -> Bool {
+  claim @step == if direction is :forward { old @step + 1 } else { old @step - 1 }
+  claim @covers == old @covers
+  claim result
+    == (not @covers.has(:replaced) and @puzzle.fault.clicks(@puzzle.train, @step, direction))
+  claim @last_click == if result { some(Click { step: @step, direction }) } else { old @last_click }
+
+  @step += direction.delta
+  clicks = not @covers.has(:replaced) and @puzzle.fault.clicks(@puzzle.train, @step, direction)
+  if clicks { @last_click = Click { step: @step, direction } }
+  clicks
+}
+
+pub fn Repair.look_at(self, gear: Size) -> Sight {
+  require gear < @gear_count()
+
+  claim (result is :hidden) == (@covers[gear] is :closed)
+
+  match @covers[gear] {
+    :closed => :hidden
+    :replaced => :replaced
+    :window | :open => match @puzzle.damaged_tooth(gear) {
+      some(tooth) => :damaged(@puzzle.fault.candidate.kind, tooth)
+      none => :sound
+    }
+  }
+}
+
+pub fn Repair.open_cover(edit self, gear: Size) {
+  require gear < @gear_count()
+
+  claim succeeds
+    == old (@covers[gear] is :closed and @covers_left() > 0 and @outcome() is :in_progress)
+  claim if succeeds {
+    @covers[gear] is :open and @covers_left() == old @covers_left() - 1
+  }
+
+  claim every other in 0..@covers.size { other == gear or @covers[other] == (old @covers)[other] }
+  claim if fails { self == old self }
+
+  if @outcome() is not :in_progress { fail Refusal.job_is_over }
+  if @covers[gear] is not :closed { fail Refusal.already_visible }
+  if @covers_left() == 0 { fail Refusal.no_covers_left }
+  @covers[gear] = :open
+}
+
+pub fn Repair.replace_gear(edit self, gear: Size) {
+  require gear < @gear_count()
+
+  claim succeeds == old (@look_at(gear) is :damaged(_, _) and @outcome() is :in_progress)
+  claim if succeeds { @covers[gear] is :replaced }
+  claim every other in 0..@covers.size { other == gear or @covers[other] == (old @covers)[other] }
+  claim if fails { self == old self }
+
+  if @outcome() is not :in_progress { fail Refusal.job_is_over }
+  match @look_at(gear) {
+    :hidden => fail Refusal.still_covered
+    :sound | :replaced => fail Refusal.not_damaged
+    :damaged(_, _) => @covers[gear] = :replaced
+  }
+}
+
+pub fn Repair.outcome(self) -> Outcome {
+  claim (result is :mended) == every gear in 0..@covers.size {
+    @puzzle.damaged_tooth(gear) is none or @covers[gear] is :replaced
+  }
+
+  claim (result is :out_of_covers)
+    == (@covers_left() == 0 and any gear in 0..@covers.size {
+      @puzzle.damaged_tooth(gear) is not none and @covers[gear] is :closed
+    })
+
+  var is_mended = true
+  for gear, cover in @covers {
+    if @puzzle.damaged_tooth(gear) is none { continue }
+    if cover is :closed and @covers_left() == 0 { return :out_of_covers }
+    if cover is not :replaced { is_mended = false }
+  }
+
+  if is_mended { :mended } else { :in_progress }
+}
+
+// Returns the fault once the job is over.
+pub fn Repair.revealed_fault(self) -> Fault? {
+  claim (result is none) == (@outcome() is :in_progress)
+
+  if @outcome() is :in_progress { none } else { @puzzle.fault }
+}
