@@ -23,8 +23,12 @@ pub fn Candidate.is_on(self, train: Train) -> Bool {
 }
 
 pub fn candidates(train: Train) -> List<Candidate> {
+  claim every candidate: Candidate { result.has(candidate) == candidate.is_on(train) }
+
   var all = List<Candidate>()
   for gear in 0..train.gears.size {
+    invariant every each: Candidate { all.has(each) == (each.is_on(train) and each.gear < gear) }
+
     all.push(Candidate { kind: :chipped, gear })
     all.push(Candidate { kind: :bent, gear })
     if train.gears[gear].drive is :mesh(_, _) { all.push(Candidate { kind: :worn, gear }) }
@@ -60,9 +64,25 @@ pub fn Fault.damaged_tooth(self, train: Train, gear: Size) -> Size? {
   if @candidate.kind is :worn and is_driver { @driver_tooth } else { none }
 }
 
+pub spec fn Fault.is_in_mesh(self, train: Train, step: Int) -> Bool {
+  require @is_on(train)
+
+  gear = train.gears[@candidate.gear]
+  if @candidate.kind is :worn and gear.drive is :mesh(driver, side) {
+    gear.is_at(@tooth, side, step)
+      and train.gears[driver].is_at(@driver_tooth, opposite(side), step)
+  } else {
+    any side: Side {
+      train.has_mesh(@candidate.gear, side) and gear.is_at(@tooth, side, step)
+    }
+  }
+}
+
 // Returns whether the damage is in a mesh at this step.
 pub fn Fault.is_engaged(self, train: Train, step: Int) -> Bool {
   require @is_on(train)
+
+  claim result == @is_in_mesh(train, step)
 
   gear = train.gears[@candidate.gear]
   if @candidate.kind is :worn and gear.drive is :mesh(driver, side) {
@@ -75,9 +95,17 @@ pub fn Fault.is_engaged(self, train: Train, step: Int) -> Bool {
   }
 }
 
+pub spec fn Fault.is_heard(self, train: Train, step: Int, direction: Direction) -> Bool {
+  require @is_on(train)
+
+  @candidate.sounds_going(train, direction) and @is_in_mesh(train, step)
+}
+
 // Returns whether the toy clicks when the crank arrives at `step`, going this way.
 pub fn Fault.clicks(self, train: Train, step: Int, direction: Direction) -> Bool {
   require @is_on(train)
+
+  claim result == @is_heard(train, step, direction)
 
   @candidate.sounds_going(train, direction) and @is_engaged(train, step)
 }

@@ -14,6 +14,8 @@ pub type Puzzle {
 }
   claim @fault.is_on(@train)
   claim @covers_allowed >= damaged_count(@fault)
+  claim any step in 0..max_cycle { @fault.is_in_mesh(@train, step) }
+  claim rhythm.has_no_double(@train, @fault.candidate)
   // No damage shows through a window.
   claim every gear in @windows { @fault.damaged_tooth(@train, gear) is none }
 
@@ -46,6 +48,10 @@ pub fn Puzzle.offer(
 // Two worn teeth may never meet, if their gears' tooth counts have a common factor.
 fn is_ever_engaged(train: Train, fault: Fault, cycle: Int) -> Bool {
   require fault.is_on(train)
+
+  claim if result {
+    any step in 0..cycle { fault.is_in_mesh(train, step) }
+  }
 
   for step in 0..cycle {
     if fault.is_engaged(train, step) { return true }

@@ -2,6 +2,7 @@
 //
 // One step moves the crank's gear by one tooth. A gear is only ever fitted if each of its teeth
 // takes a whole number of steps, so all positions are integers and nothing is rounded.
+import ./multiples { divides }
 
 pub const min_teeth = 8
 pub const max_teeth = 30
@@ -56,8 +57,18 @@ pub fn Gear.seat(self, side: Side) -> Int {
   quarters * @teeth / 4
 }
 
+// A tooth reaches a side once the teeth ahead of it have passed, and again at every whole turn.
+pub spec fn Gear.is_at(self, tooth: Int, side: Side, step: Int) -> Bool {
+  divides(@turn(), step - (tooth - @seat(side)) * @pace)
+}
+
 // Returns the tooth that's at this side, or none if the side is between two teeth.
 pub fn Gear.tooth_at(self, side: Side, step: Int) -> Int? {
+  claim if result is some(tooth) { 0 <= tooth < @teeth }
+  claim every tooth in 0..@teeth { (result == some(tooth)) == @is_at(tooth, side, step) } by {
+    multiples.counting_teeth(@teeth, @pace, @seat(side), tooth, step)
+  }
+
   moved = @position(step)
   if moved % @pace != 0 { return none }
   (@seat(side) + moved / @pace) % @teeth
