@@ -1,7 +1,7 @@
 // One toy on the bench: cranking it, opening its covers and replacing its gears.
 //
 // The puzzle is private, so the screen can learn of the fault only as the player does.
-import ./fault { Direction, Fault, Kind }
+import ./fault { Candidate, Direction, Fault, Kind }
 import ./puzzle { Puzzle }
 import ./train { Train }
 
@@ -139,4 +139,20 @@ pub fn Repair.revealed_fault(self) -> Fault? {
   claim (result is none) == (@outcome() is :in_progress)
 
   if @outcome() is :in_progress { none } else { @puzzle.fault }
+}
+
+// A player who has worked out the fault can always mend the toy. Only the proof uses this.
+pub fn can_be_mended(puzzle: Puzzle) -> Bool {
+  claim succeeds and result
+
+  var repair = Repair.new(puzzle)
+  Candidate { kind, gear } = puzzle.fault.candidate
+  repair.open_cover(gear)
+  repair.replace_gear(gear)
+  if kind is :worn and puzzle.train.gears[gear].drive is :mesh(driver, _) {
+    repair.open_cover(driver)
+    repair.replace_gear(driver)
+  }
+
+  repair.outcome() is :mended
 }
