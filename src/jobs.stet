@@ -34,7 +34,7 @@ const regulars = [
   Job {
     owner: "Young Tomas",
     story: "I only dropped him a little bit. Down the stairs.",
-    tip: "Two gears on one shaft (═══) take the same number of steps for a turn.",
+    tip: "Two gears on one shaft (══) take the same number of steps for a turn.",
     theme: :even_beat,
     gear_count: 6,
     shared_shafts: 1,
@@ -44,7 +44,7 @@ const regulars = [
   },
   Job {
     owner: "Captain Lindqvist",
-    story: "Short, long, short, long. The fellow limps like my old bosun.",
+    story: "Short, long, short, long. He limps like my old bosun.",
     tip: "A chip clicks in every mesh of its gear. Add up the gaps until they repeat.",
     theme: :limp,
     gear_count: 7,
@@ -54,7 +54,7 @@ const regulars = [
   },
   Job {
     owner: "Dr Banerjee",
-    story: "He stumbles for my daughter and never for me. She is left-handed.",
+    story: "He trips for one twin but not the other. One is left-handed.",
     tip: "A bent tooth catches only as its gear turns clockwise. Each mesh reverses.",
     theme: :one_way,
     gear_count: 8,
