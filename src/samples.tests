@@ -33,3 +33,9 @@ pub fn worn_puzzle() -> Puzzle {
   fault = Candidate { kind: :worn, gear: 2 }.engaged_at(train, 5) else panic("no teeth meet")
   Puzzle.offer(train, fault, [], 2)
 }
+
+// B is bent, and clicks going back, at step 4 and every 16 steps from there.
+pub fn bent_puzzle() -> Puzzle {
+  fault = Fault { candidate: Candidate { kind: :bent, gear: 1 }, tooth: 0 }
+  Puzzle.offer(sample_train(), fault, [0], 1)
+}

@@ -4,13 +4,17 @@ import extra/tui { Frame, Key, Style }
 import ./app { App, Bench, Command }
 import ./diagram
 import ./styles
+import ./tape
 
 const width = 80
 const height = 24
 
+const winding_beat = 30ms
+
 // This runs again after every key or timer, so it changes the state only inside a handler.
 pub fn show(edit app: App) {
   ui.canvas((edit frame) => draw_centered(edit frame, app))
+  if app.bench.winding is not none and ui.every("wind", winding_beat) { app.tick() }
   if ui.is_pressed(:char('q')) { ui.quit() }
   ui.intercept_keys(event => {
     :key(key, :plain) = event else return false
@@ -23,6 +27,9 @@ fn command_for(key: Key) -> Command? {
   match key {
     :right => :crank(:forward)
     :left => :crank(:back)
+    :char('f') => :wind(:forward)
+    :char('b') => :wind(:back)
+    :char(' ' | 'm') => :mark
     :down | :tab => :select_next
     :up => :select_previous
     :char(letter) if letter is 'A'..='Z' => :select(Int(letter) - Int('A'))
@@ -46,14 +53,14 @@ fn draw_bench(bench: Bench) -> Frame {
   frame.put(34, 0, "Job {bench.number}", Style { reverse: true })
   frame.put(1, 1, "{bench.job().owner}: “{bench.job().story}”", Style { italic: true })
   frame.put_frame(1, 3, diagram.draw(bench))
-  frame.put(1, 19, "step {bench.repair.step}", styles.plain)
+  frame.put_frame(1, 15, tape.draw(bench))
   put_paragraph(
     edit frame,
     21,
     bench.message,
     if bench.is_stumbling { styles.alarm } else { styles.plain },
   )
-  frame.put(1, 23, "←→ crank  ↑↓ gear  q quit", styles.faint)
+  frame.put(1, 23, "←→ crank  f b wind  Space mark  ↑↓ gear  q quit", styles.faint)
   frame
 }
 

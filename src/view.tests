@@ -2,7 +2,7 @@
 import ./jobs
 import ./puzzle { Puzzle }
 import ./repair { Repair }
-import ./samples { chipped_puzzle }
+import ./samples { bent_puzzle, chipped_puzzle }
 
 const right = "\x1b[C"
 const left = "\x1b[D"
@@ -20,6 +20,17 @@ fn Player.press(edit self, keys: Str) -> Text {
   @session.send_keys(keys)
   edit app = @app
   @session.render((edit provider) => with ui.View = edit provider { show(edit app) }).text()
+}
+
+// Presses f or b, and lets time pass until the crank stops.
+fn Player.wind(edit self, key: Str) -> Text {
+  var screen = @press(key)
+  while @app.bench.winding is not none {
+    @session.advance(winding_beat)
+    screen = @press("")
+  }
+
+  screen
 }
 
 test "the diagram gives every tooth count, and a turn only where the gear shows" {
@@ -58,4 +69,42 @@ test "a small terminal gets a note, and can still quit" {
   expect player.press("").contains("This needs 80 × 24")
   _ = player.press("q")
   expect player.session.has_quit()
+}
+
+test "winding stops at each click, and marks show the gap" {
+  var player = playing(chipped_puzzle())
+  expect player.press(" ").contains("You haven't heard a click yet")
+  expect player.wind("f").contains("stumbles at step 24")
+  _ = player.wind(" f")
+  screen = player.press(" ")
+  expect screen.contains("►{"─".repeat(23)}►") and screen.contains("your marks: 24.")
+  _ = player.wind("b")
+  expect player.press(" ").contains("◆{"─".repeat(23)}►")
+}
+
+test "a mark goes on the last click, even after the crank has passed it" {
+  var player = playing(chipped_puzzle())
+  expect player.press("{right.repeat(30)} ").contains("Marked step 24.")
+}
+
+test "winding gives up in a silent direction" {
+  var player = playing(bent_puzzle())
+  expect player.wind("f").contains("180 steps forward, and not one stumble")
+  expect player.wind("b").contains("stumbles at step 164, going back")
+}
+
+test "another command stops the winding" {
+  var player = playing(chipped_puzzle())
+  _ = player.press("f")
+  player.session.advance(winding_beat)
+  expect player.press("").contains("step 1")
+  _ = player.press(down)
+  player.session.advance(1s)
+  expect player.press("").contains("step 1") and player.app.bench.winding is none
+}
+
+test "the tape keeps the crank and its gap in view, however far apart they are" {
+  var player = playing(chipped_puzzle())
+  screen = player.press("{right.repeat(24)} {right.repeat(480)} {left.repeat(1000)}")
+  expect screen.count("►") == 2 and screen.contains("▲") and screen.contains("480 steps")
 }

@@ -1,0 +1,51 @@
+// What the player writes down: the clicks that she has marked, and her sums.
+import ./repair { Click }
+
+// A click, and the directions in which it has been marked.
+pub data Mark { step: Int, going_forward: Bool = false, going_back: Bool = false }
+
+// Two marks with none between them.
+pub data Gap { from: Int, to: Int }
+
+pub fn Gap.size(self) -> Int { @to - @from }
+
+pub type Notebook { pub readonly marks: List<Mark> = [] }
+
+pub fn Notebook.new() -> Notebook { Notebook {} }
+
+// Keeps the marks in order of their steps, with one for each step.
+pub fn Notebook.mark(edit self, click: Click) {
+  at = @marks.partition_point(mark => mark.step < click.step)
+  if @marks.get(at)?.step != click.step { @marks.insert(at, Mark { step: click.step }) }
+  match click.direction {
+    :forward => @marks[at].going_forward = true
+    :back => @marks[at].going_back = true
+  }
+}
+
+// Returns the gap that the crank is in or has just finished, or else the nearest one.
+pub fn Notebook.gap_at(self, step: Int) -> Gap? {
+  if @marks.size < 2 { return none }
+  at = @marks.partition_point(mark => mark.step < step).clamp(1, @marks.size - 1)
+  Gap { from: @marks[at - 1].step, to: @marks[at].step }
+}
+
+test "marks stay in order, and a click that's marked both ways is one mark" {
+  var notebook = Notebook.new()
+  for step in [24, -24, 0, 24] { notebook.mark(Click { step, direction: :forward }) }
+  notebook.mark(Click { step: 0, direction: :back })
+  expect notebook.marks == [
+    Mark { step: -24, going_forward: true },
+    Mark { step: 0, going_forward: true, going_back: true },
+    Mark { step: 24, going_forward: true },
+  ]
+}
+
+test "the gap follows the crank" {
+  var notebook = Notebook.new()
+  notebook.mark(Click { step: 6, direction: :forward })
+  expect notebook.gap_at(6) is none
+  for step in [24, 30] { notebook.mark(Click { step, direction: :forward }) }
+  expect notebook.gap_at(each(-99, 6, 7, 24)) == Gap { from: 6, to: 24 }
+  expect notebook.gap_at(each(25, 30, 99)) == Gap { from: 24, to: 30 }
+}

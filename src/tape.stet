@@ -1,0 +1,85 @@
+// The paper tape, which shows the marks, the gaps between them and the crank along one line of
+// steps.
+import extra/tui { Frame }
+import ./app { Bench }
+import ./notebook { Mark }
+import ./styles
+
+pub const width = 78
+pub const height = 5
+
+// The tape runs between a label on its left and a note on its right.
+const label_width = 8
+const length = 56
+const note_column = label_width + length + 1
+
+// The part of the tape that's in view.
+data Window { first_step: Int, steps_per_column: Int }
+
+// Fits the crank and the gap that it's in, so the scale comes from the marks and never from the
+// fault.
+fn window_for(bench: Bench) -> Window {
+  var low = bench.repair.step, high = low
+  if bench.notebook.gap_at(bench.repair.step) is some(gap) {
+    (low, high) = (min(low, gap.from), max(high, gap.to))
+  } else if bench.notebook.marks.first() is some(mark) {
+    (low, high) = (min(low, mark.step), max(high, mark.step))
+  }
+
+  steps_per_column = (high - low + 1).ceil_div(length - 4)
+  middle = (low + high).floor_div(2 * steps_per_column)
+  Window { first_step: (middle - length / 2) * steps_per_column, steps_per_column }
+}
+
+fn Window.column(self, step: Int) -> Int { (step - @first_step).floor_div(@steps_per_column) }
+
+// Returns whether this column has a step that's a whole number of periods from `origin`.
+fn Window.has_beat(self, column: Int, origin: Int, period: Int) -> Bool {
+  (origin - @first_step - column * @steps_per_column).floor_mod(period) < @steps_per_column
+}
+
+pub fn draw(bench: Bench) -> Frame {
+  window = window_for(bench)
+  var frame = Frame.new((width, height)), strip = Frame.new((length, height))
+  frame.put(0, 0, "gaps", styles.faint)
+  frame.put(0, 1, "clicks", styles.faint)
+  frame.put(0, 4, "crank", styles.faint)
+  draw_marks(edit strip, window, bench.notebook.marks)
+  for column in 0..length {
+    if window.has_beat(column, 0, 5 * window.steps_per_column) {
+      strip.put(column, 4, "·", styles.faint)
+    }
+  }
+
+  strip.put(window.column(bench.repair.step), 4, "▲", styles.strong)
+  frame.put(note_column, 4, "step {bench.repair.step}", styles.strong)
+  if bench.notebook.gap_at(bench.repair.step) is some(gap) {
+    frame.put(note_column, 1, "{gap.size()} steps =", styles.strong)
+  }
+
+  frame.put_frame(label_width, 0, strip)
+  frame
+}
+
+fn draw_marks(edit strip: Frame, window: Window, marks: [Mark]) {
+  strip.put(0, 1, "─".repeat(length), styles.faint)
+  for at, mark in marks {
+    column = window.column(mark.step)
+    strip.put(column, 1, symbol(mark.going_forward, mark.going_back), styles.alarm)
+    if at == 0 { continue }
+
+    // The size goes over the middle of what's in view of the gap, if there's room.
+    start = max(window.column(marks[at - 1].step), -1)
+    end = min(column, length)
+    size = "{mark.step - marks[at - 1].step}"
+    if end - start > size.size {
+      strip.put((start + end + 1 - size.size) / 2, 0, size, styles.strong)
+    }
+  }
+}
+
+table symbol(going_forward: Bool, going_back: Bool) -> Str {
+  true  | true => "◆"
+  true  | _    => "►"
+  false | _    => "◄"
+}
