@@ -2,7 +2,7 @@
 import random { Rng }
 import ./fault { Direction }
 import ./jobs { Job, JobNumber }
-import ./notebook { Notebook }
+import ./notebook { Figure, Notebook }
 import ./puzzle
 import ./repair { Repair }
 import ./words
@@ -15,6 +15,9 @@ pub type Command =
   | select(gear: Size)
   | select_next
   | select_previous
+  | type_digit(Int)
+  | rub_out
+  | ask_edda
 
 // The crank is turning by itself.
 pub data Winding { direction: Direction, steps_taken: Size = 0 }
@@ -28,6 +31,8 @@ pub type Bench {
   pub readonly selected: Size = 0,
   pub readonly is_stumbling: Bool = false,  // it clicked on the step that it last took
   pub readonly message: Text,
+  pub readonly has_asked_edda: Bool = false,
+  is_typing: Bool = false,  // the last command was a digit
 }
 
 pub type App { rng: Rng, pub readonly bench: Bench }
@@ -48,6 +53,13 @@ pub fn Bench.new(number: JobNumber, take repair: Repair) -> Bench {
 
 pub fn Bench.job(self) -> Job { jobs.job(@number) }
 
+// Returns the steps in a gear's turn as far as the player knows. She can count them if the gear
+// shows, and otherwise has only what's pencilled beside it.
+pub fn Bench.known_turn(self, gear: Size) -> Int? {
+  if @repair.look_at(gear) is :hidden { return @notebook.figure(gear) }
+  @repair.train().gears[gear].turn()
+}
+
 pub fn Bench.apply(edit self, command: Command) {
   count = @repair.gear_count()
   @winding = none
@@ -61,7 +73,12 @@ pub fn Bench.apply(edit self, command: Command) {
     :select(gear) => if gear < count { @selected = gear }
     :select_next => @selected = (@selected + 1) % count
     :select_previous => @selected = (@selected + count - 1) % count
+    :type_digit(digit) => @type_digit(digit)
+    :rub_out => @notebook.pencil(@selected, none)
+    :ask_edda => @ask_edda()
   }
+
+  @is_typing = command is :type_digit(_)
 }
 
 // Takes the next step of a winding, which stops at a click, or once no click can be coming.
@@ -84,6 +101,26 @@ fn Bench.mark(edit self) {
     @message = words.marked(@notebook, click.step)
   } else {
     @message = words.nothing_to_mark
+  }
+}
+
+// A digit continues the figure that's being typed, or begins a new one if that's full.
+fn Bench.type_digit(edit self, digit: Int) {
+  if @repair.look_at(@selected) is not :hidden {
+    @message = words.no_need_to_pencil(@selected)
+    return
+  }
+
+  so_far = if @is_typing and @notebook.figure(@selected) is some(figure) { figure } else { 0 }
+  @notebook.pencil(@selected, Figure.of(so_far * 10 + digit) else Figure.of(digit))
+}
+
+// She explains a gear that shows for nothing.
+fn Bench.ask_edda(edit self) {
+  @message = words.working(@repair.train(), @selected)
+  if @repair.look_at(@selected) is :hidden {
+    @notebook.pencil(@selected, Figure(@repair.train().gears[@selected].turn()))
+    @has_asked_edda = true
   }
 }
 

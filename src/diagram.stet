@@ -74,6 +74,9 @@ fn draw_box(edit frame: Frame, column: Int, row: Int, bench: Bench, at: Size) {
   frame.put(column + 1, row + 1, "{gear.teeth} teeth".pad_start(8), styles.plain)
   if sight is :hidden {
     frame.put(column + 4, row, "▒▒▒▒▒", style)
+    if bench.notebook.figure(at) is some(figure) {
+      frame.put(column + 1, row + 2, "turn {figure}", styles.pencil)
+    }
   } else {
     frame.put(
       column + 4,

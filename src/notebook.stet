@@ -9,7 +9,10 @@ pub data Gap { from: Int, to: Int }
 
 pub fn Gap.size(self) -> Int { @to - @from }
 
-pub type Notebook { pub readonly marks: List<Mark> = [] }
+// Her figure for the steps in a gear's turn, which may be wrong.
+pub type Figure = Int where 1 <= it <= 999
+
+pub type Notebook { pub readonly marks: List<Mark> = [], figures: Map<Size, Figure> = Map() }
 
 pub fn Notebook.new() -> Notebook { Notebook {} }
 
@@ -28,6 +31,13 @@ pub fn Notebook.gap_at(self, step: Int) -> Gap? {
   if @marks.size < 2 { return none }
   at = @marks.partition_point(mark => mark.step < step).clamp(1, @marks.size - 1)
   Gap { from: @marks[at - 1].step, to: @marks[at].step }
+}
+
+pub fn Notebook.figure(self, gear: Size) -> Figure? { @figures.get(gear) }
+
+// Writes a figure beside a gear, or rubs it out.
+pub fn Notebook.pencil(edit self, gear: Size, figure: Figure?) {
+  if figure is some(number) { @figures[gear] = number } else { _ = @figures.swap_remove(gear) }
 }
 
 test "marks stay in order, and a click that's marked both ways is one mark" {

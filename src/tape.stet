@@ -1,16 +1,17 @@
 // The paper tape, which shows the marks, the gaps between them and the crank along one line of
 // steps.
-import extra/tui { Frame }
+import extra/tui { Frame, Style }
 import ./app { Bench }
 import ./notebook { Mark }
 import ./styles
+import ./words
 
 pub const width = 78
 pub const height = 5
 
 // The tape runs between a label on its left and a note on its right.
 const label_width = 8
-const length = 56
+const length = 54
 const note_column = label_width + length + 1
 
 // The part of the tape that's in view.
@@ -57,6 +58,12 @@ pub fn draw(bench: Bench) -> Frame {
     frame.put(note_column, 1, "{gap.size()} steps =", styles.strong)
   }
 
+  // A gear and its driver are the two that could be a worn pair.
+  draw_ruler(edit frame, edit strip, 2, window, bench, bench.selected)
+  if bench.repair.train().gears[bench.selected].driver() is some(driver) {
+    draw_ruler(edit frame, edit strip, 3, window, bench, driver)
+  }
+
   frame.put_frame(label_width, 0, strip)
   frame
 }
@@ -75,6 +82,42 @@ fn draw_marks(edit strip: Frame, window: Window, marks: [Mark]) {
     if end - start > size.size {
       strip.put((start + end + 1 - size.size) / 2, 0, size, styles.strong)
     }
+  }
+}
+
+// Ticks off a gear's whole turns, counted from the mark that begins the gap.
+fn draw_ruler(
+  edit frame: Frame,
+  edit strip: Frame,
+  row: Int,
+  window: Window,
+  bench: Bench,
+  gear: Size,
+) {
+  letter = words.letter(gear)
+  frame.put(0, row, "{letter} turns", styles.faint)
+  turn = bench.known_turn(gear) else {
+    ask = if gear == bench.selected {
+      "type its steps per turn, or press e to ask Edda"
+    } else {
+      "not worked out yet"
+    }
+
+    return strip.put(0, row, "? {ask}", styles.faint)
+  }
+
+  style = if bench.repair.look_at(gear) is :hidden { styles.pencil } else { styles.brass }
+  gap = bench.notebook.gap_at(bench.repair.step)
+  origin = gap?.from else bench.notebook.marks.first()?.step else 0
+  for column in 0..length {
+    strip.put(column, row, if window.has_beat(column, origin, turn) { "┴" } else { "─" }, style)
+  }
+
+  if gap is some(measured) {
+    frame.put(note_column, row, words.turns(measured.size(), turn), Style {
+      ..style,
+      bold: measured.size() % turn == 0,
+    })
   }
 }
 

@@ -38,6 +38,13 @@ pub data Gear {
   drive: Drive,
 }
 
+pub fn Gear.driver(self) -> Size? {
+  match @drive {
+    :crank => none
+    :mesh(driver, _) | :shaft(driver, _) => driver
+  }
+}
+
 // Returns how many steps of the crank turn this gear once.
 pub fn Gear.turn(self) -> Int { @teeth * @pace }
 

@@ -30,6 +30,9 @@ fn command_for(key: Key) -> Command? {
     :char('f') => :wind(:forward)
     :char('b') => :wind(:back)
     :char(' ' | 'm') => :mark
+    :char(digit) if digit is '0'..='9' => :type_digit(Int(digit) - Int('0'))
+    :backspace | :delete => :rub_out
+    :char('e') => :ask_edda
     :down | :tab => :select_next
     :up => :select_previous
     :char(letter) if letter is 'A'..='Z' => :select(Int(letter) - Int('A'))

@@ -108,3 +108,29 @@ test "the tape keeps the crank and its gap in view, however far apart they are" 
   screen = player.press("{right.repeat(24)} {right.repeat(480)} {left.repeat(1000)}")
   expect screen.count("►") == 2 and screen.contains("▲") and screen.contains("480 steps")
 }
+
+test "the tape measures a gap in turns of a gear and of its driver" {
+  var player = playing(chipped_puzzle())
+  screen = player.press("{right.repeat(24)} {right.repeat(24)} B16")
+  expect screen.contains("1 1/2 turns") and screen.contains(" 2 turns")
+  expect screen.contains("┴{"─".repeat(15)}┴") and screen.contains("┴{"─".repeat(11)}┴")
+}
+
+test "a pencilled figure is the player's own, right or wrong" {
+  var player = playing(chipped_puzzle())
+  expect player.press("D123").contains("turn 123")
+  expect player.press("4").contains("turn 4━")
+  expect player.press("D07").contains("turn 7━")
+  expect not player.press("\x7f").contains("turn 7")
+  expect player.press("A5").contains("A is in plain sight")
+  expect not player.app.bench.has_asked_edda
+}
+
+test "Edda shows her working and pencils in the answer" {
+  var player = playing(chipped_puzzle())
+  expect player.press("Ae").contains("A is on the crank") and not player.app.bench.has_asked_edda
+  expect player.press("Ce").contains("shares a shaft with B, so they both take 16 steps")
+  screen = player.press("Ee")
+  expect screen.contains("16 ÷ 8 × 15 = 30 steps") and screen.contains("turn 30")
+  expect player.app.bench.has_asked_edda
+}
