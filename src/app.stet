@@ -18,6 +18,8 @@ pub type Command =
   | type_digit(Int)
   | rub_out
   | ask_edda
+  | open_cover
+  | replace_gear
 
 // The crank is turning by itself.
 pub data Winding { direction: Direction, steps_taken: Size = 0 }
@@ -76,6 +78,8 @@ pub fn Bench.apply(edit self, command: Command) {
     :type_digit(digit) => @type_digit(digit)
     :rub_out => @notebook.pencil(@selected, none)
     :ask_edda => @ask_edda()
+    :open_cover => @open_cover() catch refusal { @message = words.refused(refusal, @selected) }
+    :replace_gear => @replace_gear() catch refusal { @message = words.refused(refusal, @selected) }
   }
 
   @is_typing = command is :type_digit(_)
@@ -122,6 +126,17 @@ fn Bench.ask_edda(edit self) {
     @notebook.pencil(@selected, Figure(@repair.train().gears[@selected].turn()))
     @has_asked_edda = true
   }
+}
+
+fn Bench.open_cover(edit self) {
+  @repair.open_cover(@selected)
+  @message = words.opened(@repair, @selected)
+}
+
+fn Bench.replace_gear(edit self) {
+  @repair.replace_gear(@selected)
+  @is_stumbling = false
+  @message = words.replaced(@repair, @selected)
 }
 
 fn Bench.crank(edit self, direction: Direction) {

@@ -85,6 +85,7 @@ fn draw_box(edit frame: Frame, column: Int, row: Int, bench: Bench, at: Size) {
       style,
     )
     frame.put(column + 1, row + 2, "turn {gear.turn()}", style)
+    if sight is :damaged(_, _) { frame.put(column + 8, row, "X", styles.damage) }
   }
 }
 

@@ -8,3 +8,4 @@ pub const brass = Style { color: :yellow }
 pub const pencil = Style { color: :cyan }
 pub const alarm = Style { color: :red, bold: true }
 pub const good = Style { color: :green, bold: true }
+pub const damage = Style { color: :red, bold: true, reverse: true }

@@ -2,6 +2,7 @@
 import extra/term_ui as ui
 import extra/tui { Frame, Key, Style }
 import ./app { App, Bench, Command }
+import ./close_up
 import ./diagram
 import ./styles
 import ./tape
@@ -33,6 +34,8 @@ fn command_for(key: Key) -> Command? {
     :char(digit) if digit is '0'..='9' => :type_digit(Int(digit) - Int('0'))
     :backspace | :delete => :rub_out
     :char('e') => :ask_edda
+    :char('o') => :open_cover
+    :char('r') => :replace_gear
     :down | :tab => :select_next
     :up => :select_previous
     :char(letter) if letter is 'A'..='Z' => :select(Int(letter) - Int('A'))
@@ -54,8 +57,11 @@ fn draw_bench(bench: Bench) -> Frame {
   var frame = Frame.new((width, height))
   frame.put(0, 0, " The Click in the Clockwork".pad_end(width), Style { bold: true, reverse: true })
   frame.put(34, 0, "Job {bench.number}", Style { reverse: true })
+  covers = "Covers to open: {bench.repair.covers_left()} of {bench.repair.covers_allowed()}"
+  frame.put(width - 1 - covers.size, 0, covers, Style { reverse: true })
   frame.put(1, 1, "{bench.job().owner}: “{bench.job().story}”", Style { italic: true })
   frame.put_frame(1, 3, diagram.draw(bench))
+  frame.put_frame(diagram.width + 2, 3, close_up.draw(bench))
   frame.put_frame(1, 15, tape.draw(bench))
   put_paragraph(
     edit frame,
@@ -63,7 +69,12 @@ fn draw_bench(bench: Bench) -> Frame {
     bench.message,
     if bench.is_stumbling { styles.alarm } else { styles.plain },
   )
-  frame.put(1, 23, "←→ crank  f b wind  Space mark  ↑↓ gear  q quit", styles.faint)
+  frame.put(
+    1,
+    23,
+    "←→ crank  f b wind  Space mark  ↑↓ gear  o open  r replace  q quit",
+    styles.faint,
+  )
   frame
 }
 

@@ -2,7 +2,7 @@
 import ./jobs
 import ./puzzle { Puzzle }
 import ./repair { Repair }
-import ./samples { bent_puzzle, chipped_puzzle }
+import ./samples { bent_puzzle, chipped_puzzle, worn_puzzle }
 
 const right = "\x1b[C"
 const left = "\x1b[D"
@@ -133,4 +133,27 @@ test "Edda shows her working and pencils in the answer" {
   screen = player.press("Ee")
   expect screen.contains("16 ÷ 8 × 15 = 30 steps") and screen.contains("turn 30")
   expect player.app.bench.has_asked_edda
+}
+
+test "opening the right cover shows the damage, and a new gear mends it" {
+  var player = playing(chipped_puzzle())
+  expect player.press("Dr").contains("D is under its cover")
+  screen = player.press("o")
+  expect screen.contains("D has a chipped tooth") and screen.contains("Covers to open: 1 of 2")
+  expect player.press("r").contains("D was chipped: 1 click in each turn of 24 steps.")
+  expect player.press("Bo").contains("This job is over")
+}
+
+test "two worn teeth are both drawn in their mesh when they click" {
+  var player = playing(worn_puzzle())
+  _ = player.wind("BoCof")
+  expect player.press("C").contains("BX") and player.press("B").contains("XC")
+  expect player.press("r").contains("Replace both")
+  expect player.press("Cr")
+    .contains("B and C were worn: 48 steps is 4 turns of B and 3 turns of C.")
+}
+
+test "running out of covers ends the job with the answer" {
+  var player = playing(bent_puzzle())
+  expect player.press("Co").contains("B was bent: 1 click in each turn of 16 steps, going back.")
 }

@@ -1,7 +1,9 @@
 // What the café says to the player.
-import ./fault { Direction }
+import ./fault { Direction, Fault }
 import ./jobs { Job }
 import ./notebook { Notebook }
+import ./repair { Refusal, Repair }
+import ./rhythm
 import ./train { Train }
 
 pub fn letter(gear: Size) -> Char { Char(u8('A') + u8(gear)) }
@@ -69,3 +71,59 @@ pub fn turns(steps: Size, turn: Int) -> Text {
 
 expect [24, 48, 8, 56].map(steps => turns(steps, 24))
   == ["1 turn", "2 turns", "1/3 turn", "2 1/3 turns"]
+
+pub fn refused(refusal: Refusal, gear: Size) -> Text {
+  match refusal {
+    :job_is_over => "This job is over."
+    :already_visible => "There's no cover over {letter(gear)}."
+    :no_covers_left => "That was the last cover that you may open."
+    :still_covered => "{letter(gear)} is under its cover. Press o to open it."
+    :not_damaged => "There's nothing wrong with {letter(gear)}."
+  }
+}
+
+pub fn opened(repair: Repair, gear: Size) -> Text {
+  name = letter(gear)
+  if repair.revealed_fault() is some(fault) {
+    return "That was the last cover, and he goes home stumbling.\n{diagnosis(repair.train(), fault)}"
+  }
+
+  match repair.look_at(gear) {
+    :damaged(:worn, _) => "{name} has a worn tooth, so a gear that it meshes with has one too.\n"
+      + "Crank to watch it come round, or press r to replace {name}."
+    :damaged(kind, _) => "There it is: {name} has a {kind.name} tooth.\n"
+      + "Crank to watch it come round, or press r to replace {name}."
+    else => "Every tooth on {name} is sound. Still, now you can count its turns."
+  }
+}
+
+pub fn replaced(repair: Repair, gear: Size) -> Text {
+  if repair.revealed_fault() is some(fault) {
+    "Rat-a-tat-tat! He marches without a stumble.\n{diagnosis(repair.train(), fault)}"
+  } else {
+    "A new {letter(gear)} stops the click, but its worn partner would soon spoil it.\nReplace both."
+  }
+}
+
+// Says what was wrong, and how the rhythm showed it.
+fn diagnosis(train: Train, fault: Fault) -> Text {
+  candidate = fault.candidate
+  gear = train.gears[candidate.gear]
+  name = letter(candidate.gear)
+  cycle = rhythm.cycle(train, candidate)
+  if candidate.kind is :worn and gear.driver() is some(driver) {
+    return "{letter(driver)} and {name} were worn: {cycle} steps is "
+      + "{turns(cycle, train.gears[driver].turn())} of {letter(driver)} and {turns(cycle, gear.turn())} of {name}."
+  }
+
+  clicks = List.filled_by(cycle, step => step).count(step => fault.is_engaged(train, step))
+  way = if candidate.kind is :chipped {
+    ""
+  } else if gear.is_clockwise {
+    ", going forward"
+  } else {
+    ", going back"
+  }
+
+  "{name} was {candidate.kind.name}: {clicks.with_noun("click", "clicks")} in each turn of {cycle} steps{way}."
+}
