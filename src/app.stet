@@ -34,7 +34,8 @@ pub type Bench {
   pub readonly is_stumbling: Bool = false,  // it clicked on the step that it last took
   pub readonly message: Text,
   pub readonly has_asked_edda: Bool = false,
-  is_typing: Bool = false,  // the last command was a digit
+  pub readonly steps_marched: Size = 0,  // in celebration, with the crank at rest
+  is_typing: Bool = false,               // the last command was a digit
 }
 
 pub type App { rng: Rng, pub readonly bench: Bench }
@@ -48,6 +49,8 @@ pub fn App.new(seed: u32, number: JobNumber) -> App {
 pub fn App.apply(edit self, command: Command) { @bench.apply(command) }
 
 pub fn App.tick(edit self) { @bench.tick() }
+
+pub fn App.march(edit self) { @bench.steps_marched += 1 }
 
 pub fn Bench.new(number: JobNumber, take repair: Repair) -> Bench {
   Bench { number, repair, message: words.welcome(jobs.job(number)) }

@@ -4,6 +4,7 @@ import extra/tui { Frame, Key, Style }
 import ./app { App, Bench, Command }
 import ./close_up
 import ./diagram
+import ./drummer
 import ./styles
 import ./tape
 
@@ -11,11 +12,13 @@ const width = 80
 const height = 24
 
 const winding_beat = 30ms
+const marching_beat = 80ms
 
 // This runs again after every key or timer, so it changes the state only inside a handler.
 pub fn show(edit app: App) {
   ui.canvas((edit frame) => draw_centered(edit frame, app))
   if app.bench.winding is not none and ui.every("wind", winding_beat) { app.tick() }
+  if app.bench.repair.outcome() is :mended and ui.every("march", marching_beat) { app.march() }
   if ui.is_pressed(:char('q')) { ui.quit() }
   ui.intercept_keys(event => {
     :key(key, :plain) = event else return false
@@ -62,6 +65,13 @@ fn draw_bench(bench: Bench) -> Frame {
   frame.put(1, 1, "{bench.job().owner}: “{bench.job().story}”", Style { italic: true })
   frame.put_frame(1, 3, diagram.draw(bench))
   frame.put_frame(diagram.width + 2, 3, close_up.draw(bench))
+  pose = if bench.is_stumbling {
+    drummer.Pose.stumble
+  } else {
+    drummer.pose_at(bench.repair.step + bench.steps_marched)
+  }
+
+  frame.put_frame(diagram.width + close_up.width + 3, 3, drummer.draw(pose))
   frame.put_frame(1, 15, tape.draw(bench))
   put_paragraph(
     edit frame,

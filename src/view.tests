@@ -157,3 +157,23 @@ test "running out of covers ends the job with the answer" {
   var player = playing(bent_puzzle())
   expect player.press("Co").contains("B was bent: 1 click in each turn of 16 steps, going back.")
 }
+
+test "the drummer beats time with the crank, and stumbles only on a click" {
+  var player = playing(chipped_puzzle())
+  expect player.press("").contains("(o.o)  o")
+  expect player.press(right.repeat(3)).contains("o  (o.o)")
+  expect not player.press(right.repeat(20)).contains("CLICK!")
+  expect player.press(right).contains("CLICK!")
+  expect not player.press(right).contains("CLICK!")
+}
+
+test "a mended drummer marches by himself" {
+  var player = playing(chipped_puzzle())
+  expect player.press("Dor").contains("(o.o)  o")
+  for _ in 0..3 {
+    player.session.advance(marching_beat)
+    _ = player.press("")
+  }
+
+  expect player.press("").contains("o  (o.o)")
+}
