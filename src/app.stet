@@ -38,15 +38,38 @@ pub type Bench {
   is_typing: Bool = false,               // the last command was a digit
 }
 
-pub type App { rng: Rng, pub readonly bench: Bench }
+pub type App { rng: Rng, pub readonly bench: Bench, earlier_stars: Size = 0 }
 
 pub fn App.new(seed: u32, number: JobNumber) -> App {
   var rng = random.new(seed)
-  bench = Bench.new(number, Repair.new(workshop.make_puzzle(edit rng, jobs.job(number))))
+  bench = bring_toy(edit rng, number)
   App { rng, bench }
 }
 
+// Returns a game that begins with this toy.
+pub fn App.with_toy(take repair: Repair) -> App {
+  App { rng: random.new(0), bench: Bench.new(1, repair) }
+}
+
+fn bring_toy(edit rng: Rng, number: JobNumber) -> Bench {
+  Bench.new(number, Repair.new(workshop.make_puzzle(edit rng, jobs.job(number))))
+}
+
+pub fn App.stars(self) -> Size { @earlier_stars + @bench.stars() }
+
 pub fn App.apply(edit self, command: Command) { @bench.apply(command) }
+
+// A job that was lost is tried again, on another toy.
+pub fn App.next_toy(edit self) {
+  number = match @bench.repair.outcome() {
+    :in_progress => return
+    :mended => @bench.number + 1
+    :out_of_covers => @bench.number
+  }
+
+  @earlier_stars = @stars()
+  @bench = bring_toy(edit @rng, number)
+}
 
 pub fn App.tick(edit self) { @bench.tick() }
 
@@ -65,9 +88,15 @@ pub fn Bench.known_turn(self, gear: Size) -> Int? {
   @repair.train().gears[gear].turn()
 }
 
+// A mended toy earns a star, another if no cover was wasted, and another if Edda did no sums.
+pub fn Bench.stars(self) -> Size {
+  if @repair.outcome() is not :mended { return 0 }
+  1 + [@repair.has_wasted_a_cover(), @has_asked_edda].count(is_lost => not is_lost)
+}
+
 pub fn Bench.apply(edit self, command: Command) {
   count = @repair.gear_count()
-  @winding = none
+  if @winding is not none { (@winding, @message) = (none, "") }
   match command {
     :crank(direction) => @crank(direction)
     :wind(direction) => {
@@ -122,12 +151,12 @@ fn Bench.type_digit(edit self, digit: Int) {
   @notebook.pencil(@selected, Figure.of(so_far * 10 + digit) else Figure.of(digit))
 }
 
-// She explains a gear that shows for nothing.
+// It costs nothing to ask about a gear that shows, or once the job is over.
 fn Bench.ask_edda(edit self) {
   @message = words.working(@repair.train(), @selected)
   if @repair.look_at(@selected) is :hidden {
     @notebook.pencil(@selected, Figure(@repair.train().gears[@selected].turn()))
-    @has_asked_edda = true
+    if @repair.outcome() is :in_progress { @has_asked_edda = true }
   }
 }
 
@@ -139,15 +168,14 @@ fn Bench.open_cover(edit self) {
 fn Bench.replace_gear(edit self) {
   @repair.replace_gear(@selected)
   @is_stumbling = false
-  @message = words.replaced(@repair, @selected)
+  @message = if @repair.outcome() is :mended {
+    words.mended(@repair.has_wasted_a_cover(), @has_asked_edda)
+  } else {
+    words.half_mended(@selected)
+  }
 }
 
 fn Bench.crank(edit self, direction: Direction) {
   @is_stumbling = @repair.crank(direction)
   if @is_stumbling { @message = words.click(@repair.step, direction) }
-}
-
-// Returns a game that begins with this toy.
-pub fn App.with_toy(take repair: Repair) -> App {
-  App { rng: random.new(0), bench: Bench.new(1, repair) }
 }

@@ -85,8 +85,12 @@ fn draw_box(edit frame: Frame, column: Int, row: Int, bench: Bench, at: Size) {
       style,
     )
     frame.put(column + 1, row + 2, "turn {gear.turn()}", style)
-    if sight is :damaged(_, _) { frame.put(column + 8, row, "X", styles.damage) }
   }
+
+  was_missed = sight is :hidden
+    and bench.repair.revealed_fault() is some(fault)
+    and fault.damaged_tooth(bench.repair.train(), at) is not none
+  if sight is :damaged(_, _) or was_missed { frame.put(column + 8, row, "X", styles.damage) }
 }
 
 // Returns the arrow that's nearest to the way that the gear's first tooth points.

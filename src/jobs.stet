@@ -11,6 +11,7 @@ pub type Theme =
 pub data Job {
   owner: Str,
   story: Str,
+  thanks: Str,
   tip: Str,  // from Edda, who runs the café
   theme: Theme,
   gear_count: Size,
@@ -24,6 +25,7 @@ const regulars = [
   Job {
     owner: "Mrs Okafor",
     story: "It was my father's. He drums a few bars, and then he trips.",
+    thanks: "Oh! That's just how he sounded in our kitchen.",
     tip: "Gears in mesh pass teeth at the same rate, and A passes one each step.",
     theme: :even_beat,
     gear_count: 5,
@@ -34,6 +36,7 @@ const regulars = [
   Job {
     owner: "Young Tomas",
     story: "I only dropped him a little bit. Down the stairs.",
+    thanks: "Brilliant! I'll carry him with both hands.",
     tip: "Two gears on one shaft (══) take the same number of steps for a turn.",
     theme: :even_beat,
     gear_count: 6,
@@ -45,6 +48,7 @@ const regulars = [
   Job {
     owner: "Captain Lindqvist",
     story: "Short, long, short, long. He limps like my old bosun.",
+    thanks: "Smartly done. I wish you'd had a look at the bosun.",
     tip: "A chip clicks in every mesh of its gear. Add up the gaps until they repeat.",
     theme: :limp,
     gear_count: 7,
@@ -55,6 +59,7 @@ const regulars = [
   Job {
     owner: "Dr Banerjee",
     story: "He trips for one twin but not the other. One is left-handed.",
+    thanks: "Both ways! Now they'll need something else to argue about.",
     tip: "A bent tooth catches only as its gear turns clockwise. Each mesh reverses.",
     theme: :one_way,
     gear_count: 8,
@@ -65,6 +70,7 @@ const regulars = [
   Job {
     owner: "Sister Agathe",
     story: "He goes so long that I think he's cured. And then, click.",
+    thanks: "I shan't call it a miracle. But I shall think it.",
     tip: "Two worn teeth meet again when both of their gears have made whole turns.",
     theme: :meeting,
     gear_count: 8,
@@ -75,6 +81,7 @@ const regulars = [
   Job {
     owner: "Mr Pell",
     story: "Three shops have had a go. They all said to buy a new one.",
+    thanks: "Buy a new one, indeed.",
     tip: "It could be anything. Listen both ways before you reach for a screwdriver.",
     theme: :anything,
     gear_count: 10,
@@ -86,6 +93,7 @@ const regulars = [
   Job {
     owner: "Edda herself",
     story: "This one is mine. I've listened to him for forty years.",
+    thanks: "Two teeth. Forty years. Take the keys, the café is yours.",
     tip: "I never found it, so don't look at me.",
     theme: :meeting,
     gear_count: 11,
@@ -99,6 +107,7 @@ const regulars = [
 const walk_in = Job {
   owner: "A passer-by",
   story: "I hear that you're the one who mended Edda's drummer?",
+  thanks: "So it's true what they say about this place.",
   tip: "Chipped, bent or worn. You know them all by now.",
   theme: :anything,
   gear_count: 11,

@@ -50,6 +50,15 @@ pub fn Repair.covers_allowed(self) -> Size { @puzzle.covers_allowed }
 
 pub fn Repair.covers_left(self) -> Size { @puzzle.covers_allowed - opened_count(@covers) }
 
+// Returns whether a cover was opened on a sound gear.
+pub fn Repair.has_wasted_a_cover(self) -> Bool {
+  for gear, cover in @covers {
+    if cover is :open and @look_at(gear) is :sound { return true }
+  }
+
+  false
+}
+
 // Turns the crank by one step, and returns whether the toy clicked. A worn tooth is silent once its
 // partner has been replaced.
 pub fn Repair.crank(edit self, direction: Direction) -> Bool {

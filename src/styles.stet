@@ -9,3 +9,5 @@ pub const pencil = Style { color: :cyan }
 pub const alarm = Style { color: :red, bold: true }
 pub const good = Style { color: :green, bold: true }
 pub const damage = Style { color: :red, bold: true, reverse: true }
+pub const banner = Style { bold: true, reverse: true }
+pub const speech = Style { italic: true }

@@ -1,12 +1,13 @@
 // What the screen shows, and what each key does.
 import extra/term_ui as ui
-import extra/tui { Frame, Key, Style }
+import extra/tui { Frame, Key }
 import ./app { App, Bench, Command }
 import ./close_up
 import ./diagram
 import ./drummer
 import ./styles
 import ./tape
+import ./words
 
 const width = 80
 const height = 24
@@ -19,6 +20,7 @@ pub fn show(edit app: App) {
   ui.canvas((edit frame) => draw_centered(edit frame, app))
   if app.bench.winding is not none and ui.every("wind", winding_beat) { app.tick() }
   if app.bench.repair.outcome() is :mended and ui.every("march", marching_beat) { app.march() }
+  if ui.is_pressed(:char('n')) { app.next_toy() }
   if ui.is_pressed(:char('q')) { ui.quit() }
   ui.intercept_keys(event => {
     :key(key, :plain) = event else return false
@@ -53,43 +55,42 @@ fn draw_centered(edit frame: Frame, app: App) {
     return
   }
 
-  frame.put_frame((frame.columns - width) / 2, (frame.rows - height) / 2, draw_bench(app.bench))
+  frame.put_frame((frame.columns - width) / 2, (frame.rows - height) / 2, draw_screen(app))
 }
 
-fn draw_bench(bench: Bench) -> Frame {
+fn draw_screen(app: App) -> Frame {
   var frame = Frame.new((width, height))
-  frame.put(0, 0, " The Click in the Clockwork".pad_end(width), Style { bold: true, reverse: true })
-  frame.put(34, 0, "Job {bench.number}", Style { reverse: true })
-  covers = "Covers to open: {bench.repair.covers_left()} of {bench.repair.covers_allowed()}"
-  frame.put(width - 1 - covers.size, 0, covers, Style { reverse: true })
-  frame.put(1, 1, "{bench.job().owner}: “{bench.job().story}”", Style { italic: true })
-  frame.put_frame(1, 3, diagram.draw(bench))
-  frame.put_frame(diagram.width + 2, 3, close_up.draw(bench))
-  pose = if bench.is_stumbling {
-    drummer.Pose.stumble
-  } else {
-    drummer.pose_at(bench.repair.step + bench.steps_marched)
-  }
-
-  frame.put_frame(diagram.width + close_up.width + 3, 3, drummer.draw(pose))
-  frame.put_frame(1, 15, tape.draw(bench))
-  put_paragraph(
-    edit frame,
-    21,
-    bench.message,
-    if bench.is_stumbling { styles.alarm } else { styles.plain },
-  )
-  frame.put(
-    1,
-    23,
-    "←→ crank  f b wind  Space mark  ↑↓ gear  o open  r replace  q quit",
-    styles.faint,
-  )
+  repair = app.bench.repair
+  status = "Job {app.bench.number}    ★ {app.stars()}    "
+    + "Covers to open: {repair.covers_left()} of {repair.covers_allowed()} "
+  frame.put(0, 0, status.pad_start(width), styles.banner)
+  frame.put(1, 0, "The Click in the Clockwork", styles.banner)
+  draw_bench(edit frame, app.bench)
   frame
 }
 
-fn put_paragraph(edit frame: Frame, row: Int, text: Str, style: Style) {
-  for at, line in tui.wrap([tui.Run { text, style }], width - 2) {
-    frame.put_row(1, row + at, line)
+fn draw_bench(edit frame: Frame, bench: Bench) {
+  job = bench.job()
+  is_mended = bench.repair.outcome() is :mended
+  frame.put(1, 1, "{job.owner}: “{if is_mended { job.thanks } else { job.story }}”", styles.speech)
+  if bench.repair.revealed_fault() is some(fault) {
+    style = if is_mended { styles.good } else { styles.alarm }
+    frame.put(1, 14, words.diagnosis(bench.repair.train(), fault), style)
   }
+
+  beat = drummer.pose_at(bench.repair.step + bench.steps_marched)
+  frame.put_frame(1, 3, diagram.draw(bench))
+  frame.put_frame(diagram.width + 2, 3, close_up.draw(bench))
+  frame.put_frame(
+    diagram.width + close_up.width + 3,
+    3,
+    drummer.draw(if bench.is_stumbling { :stumble } else { beat }),
+  )
+  frame.put_frame(1, 15, tape.draw(bench))
+  for at, line in tui.wrap([tui.Run { text: bench.message }], width - 2) {
+    frame.put_row(1, 21 + at, line)
+  }
+
+  keys = if bench.repair.outcome() is :in_progress { "o open  r replace" } else { "n next toy" }
+  frame.put(1, 23, "←→ crank  f b wind  Space mark  ↑↓ gear  {keys}  q quit", styles.faint)
 }

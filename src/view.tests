@@ -177,3 +177,18 @@ test "a mended drummer marches by himself" {
 
   expect player.press("").contains("o  (o.o)")
 }
+
+test "a mended toy earns stars, and n brings the next job" {
+  (keys, stars) = each(("Dor", "★★★"), ("BoDor", "★★☆"), ("Deor", "★★☆"), ("BeoDor", "★☆☆"))
+  var player = playing(chipped_puzzle())
+  expect player.press("n").contains("Job 1    ★ 0")
+  screen = player.press(keys)
+  expect screen.contains(stars) and screen.contains("our kitchen")
+  expect player.press("Een").contains("Job 2    ★ {stars.count("★")}")
+}
+
+test "a lost job shows the damage, earns nothing and is tried again" {
+  var player = playing(bent_puzzle())
+  expect player.press("Co").contains("┌ B ▒▒▒▒X┐")
+  expect player.press("n").contains("Job 1    ★ 0    Covers to open: 2 of 2")
+}

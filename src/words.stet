@@ -74,7 +74,7 @@ expect [24, 48, 8, 56].map(steps => turns(steps, 24))
 
 pub fn refused(refusal: Refusal, gear: Size) -> Text {
   match refusal {
-    :job_is_over => "This job is over."
+    :job_is_over => "This job is over. Press n for another toy."
     :already_visible => "There's no cover over {letter(gear)}."
     :no_covers_left => "That was the last cover that you may open."
     :still_covered => "{letter(gear)} is under its cover. Press o to open it."
@@ -84,8 +84,8 @@ pub fn refused(refusal: Refusal, gear: Size) -> Text {
 
 pub fn opened(repair: Repair, gear: Size) -> Text {
   name = letter(gear)
-  if repair.revealed_fault() is some(fault) {
-    return "That was the last cover, and he goes home stumbling.\n{diagnosis(repair.train(), fault)}"
+  if repair.outcome() is :out_of_covers {
+    return "That was the last cover, and he goes home stumbling.\nPress n to try another like him."
   }
 
   match repair.look_at(gear) {
@@ -97,16 +97,23 @@ pub fn opened(repair: Repair, gear: Size) -> Text {
   }
 }
 
-pub fn replaced(repair: Repair, gear: Size) -> Text {
-  if repair.revealed_fault() is some(fault) {
-    "Rat-a-tat-tat! He marches without a stumble.\n{diagnosis(repair.train(), fault)}"
-  } else {
-    "A new {letter(gear)} stops the click, but its worn partner would soon spoil it.\nReplace both."
-  }
+pub fn half_mended(gear: Size) -> Text {
+  "A new {letter(gear)} stops the click, but its worn partner would soon spoil it.\nReplace both."
+}
+
+pub fn mended(has_wasted_a_cover: Bool, has_asked_edda: Bool) -> Text {
+  "Rat-a-tat-tat! {verdict(has_wasted_a_cover, has_asked_edda)}\nPress n for the next job."
+}
+
+table verdict(has_wasted_a_cover: Bool, has_asked_edda: Bool) -> Str {
+  false | false => "★★★ No cover wasted, and every sum your own."
+  false | true  => "★★☆ No cover wasted, with a little help from Edda."
+  true  | false => "★★☆ Every sum your own, but a cover opened for nothing."
+  true  | true  => "★☆☆ It took Edda and a spare cover, but he's mended."
 }
 
 // Says what was wrong, and how the rhythm showed it.
-fn diagnosis(train: Train, fault: Fault) -> Text {
+pub fn diagnosis(train: Train, fault: Fault) -> Text {
   candidate = fault.candidate
   gear = train.gears[candidate.gear]
   name = letter(candidate.gear)
