@@ -38,7 +38,12 @@ pub type Bench {
   is_typing: Bool = false,               // the last command was a digit
 }
 
-pub type App { rng: Rng, pub readonly bench: Bench, earlier_stars: Size = 0 }
+pub type App {
+  rng: Rng,
+  pub readonly bench: Bench,
+  earlier_stars: Size = 0,
+  pub is_help_open: Bool = false,
+}
 
 pub fn App.new(seed: u32, number: JobNumber) -> App {
   var rng = random.new(seed)

@@ -5,6 +5,7 @@ import ./app { App, Bench, Command }
 import ./close_up
 import ./diagram
 import ./drummer
+import ./help
 import ./styles
 import ./tape
 import ./words
@@ -18,9 +19,23 @@ const marching_beat = 80ms
 // This runs again after every key or timer, so it changes the state only inside a handler.
 pub fn show(edit app: App) {
   ui.canvas((edit frame) => draw_centered(edit frame, app))
+  if app.is_help_open { close_help_at_any_key(edit app) } else { handle_bench(edit app) }
+}
+
+// Ctrl-C and Ctrl-Z keep their usual jobs.
+fn close_help_at_any_key(edit app: App) {
+  ui.intercept_keys(event => {
+    if event is not :key(_, :plain) { return false }
+    app.is_help_open = false
+    true
+  })
+}
+
+fn handle_bench(edit app: App) {
   if app.bench.winding is not none and ui.every("wind", winding_beat) { app.tick() }
   if app.bench.repair.outcome() is :mended and ui.every("march", marching_beat) { app.march() }
   if ui.is_pressed(:char('n')) { app.next_toy() }
+  if ui.is_pressed(:char('?')) { app.is_help_open = true }
   if ui.is_pressed(:char('q')) { ui.quit() }
   ui.intercept_keys(event => {
     :key(key, :plain) = event else return false
@@ -65,7 +80,7 @@ fn draw_screen(app: App) -> Frame {
     + "Covers to open: {repair.covers_left()} of {repair.covers_allowed()} "
   frame.put(0, 0, status.pad_start(width), styles.banner)
   frame.put(1, 0, "The Click in the Clockwork", styles.banner)
-  draw_bench(edit frame, app.bench)
+  if app.is_help_open { help.draw(edit frame) } else { draw_bench(edit frame, app.bench) }
   frame
 }
 
@@ -92,5 +107,5 @@ fn draw_bench(edit frame: Frame, bench: Bench) {
   }
 
   keys = if bench.repair.outcome() is :in_progress { "o open  r replace" } else { "n next toy" }
-  frame.put(1, 23, "←→ crank  f b wind  Space mark  ↑↓ gear  {keys}  q quit", styles.faint)
+  frame.put(1, 23, "←→ crank  f b wind  Space mark  ↑↓ gear  {keys}  ? help  q quit", styles.faint)
 }

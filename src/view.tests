@@ -192,3 +192,11 @@ test "a lost job shows the damage, earns nothing and is tried again" {
   expect player.press("Co").contains("┌ B ▒▒▒▒X┐")
   expect player.press("n").contains("Job 1    ★ 0    Covers to open: 2 of 2")
 }
+
+test "? shows the help, and the key that closes it does nothing else" {
+  var player = playing(chipped_puzzle())
+  expect player.press("D?").contains("and limps if it's a corner.")
+  expect player.press("o").contains("Covers to open: 2 of 2") and not player.app.is_help_open
+  _ = player.press("?\x03")
+  expect player.session.has_quit()
+}
