@@ -26,7 +26,7 @@ const regulars = [
     owner: "Mrs Okafor",
     story: "It was my father's. He drums a few bars, and then he trips.",
     thanks: "Oh! That's just how he sounded in our kitchen.",
-    tip: "Gears in mesh pass teeth at the same rate, and A passes one each step.",
+    tip: "A passes a tooth each step, and so does each gear in mesh with it.",
     theme: :even_beat,
     gear_count: 5,
     shared_shafts: 0,
@@ -37,7 +37,7 @@ const regulars = [
     owner: "Young Tomas",
     story: "I only dropped him a little bit. Down the stairs.",
     thanks: "Brilliant! I'll carry him with both hands.",
-    tip: "Two gears on one shaft (══) take the same number of steps for a turn.",
+    tip: "Two gears on one shaft (══) take the same steps for a turn.",
     theme: :even_beat,
     gear_count: 6,
     shared_shafts: 1,
@@ -49,7 +49,7 @@ const regulars = [
     owner: "Captain Lindqvist",
     story: "Short, long, short, long. He limps like my old bosun.",
     thanks: "Smartly done. I wish you'd had a look at the bosun.",
-    tip: "A chip clicks in every mesh of its gear. Add up the gaps until they repeat.",
+    tip: "A chip clicks in every mesh of its gear. Add up short and long.",
     theme: :limp,
     gear_count: 7,
     shared_shafts: 1,
@@ -60,7 +60,7 @@ const regulars = [
     owner: "Dr Banerjee",
     story: "He trips for one twin but not the other. One is left-handed.",
     thanks: "Both ways! Now they'll need something else to argue about.",
-    tip: "A bent tooth catches only as its gear turns clockwise. Each mesh reverses.",
+    tip: "A bent tooth catches only going clockwise, and each mesh reverses.",
     theme: :one_way,
     gear_count: 8,
     shared_shafts: 1,
@@ -71,7 +71,7 @@ const regulars = [
     owner: "Sister Agathe",
     story: "He goes so long that I think he's cured. And then, click.",
     thanks: "I shan't call it a miracle. But I shall think it.",
-    tip: "Two worn teeth meet again when both of their gears have made whole turns.",
+    tip: "Two worn teeth meet again when both gears have made whole turns.",
     theme: :meeting,
     gear_count: 8,
     shared_shafts: 1,
@@ -82,7 +82,7 @@ const regulars = [
     owner: "Mr Pell",
     story: "Three shops have had a go. They all said to buy a new one.",
     thanks: "Buy a new one, indeed.",
-    tip: "It could be anything. Listen both ways before you reach for a screwdriver.",
+    tip: "It could be anything. Listen both ways before you open him up.",
     theme: :anything,
     gear_count: 10,
     shared_shafts: 2,

@@ -1,8 +1,9 @@
 // A Session runs the view with no terminal.
+import ./fault { Candidate, Fault }
 import ./jobs
 import ./puzzle { Puzzle }
 import ./repair { Repair }
-import ./samples { bent_puzzle, chipped_puzzle, worn_puzzle }
+import ./samples { bent_puzzle, chipped_puzzle, sample_train, worn_puzzle }
 
 const right = "\x1b[C"
 const left = "\x1b[D"
@@ -60,7 +61,8 @@ test "every job's story and tip fit on the screen" {
   var player = Player.new(App.new(1, number))
   screen = player.press("")
   expect screen.contains("{jobs.job(number).story}”")
-  expect screen.contains(jobs.job(number).tip.last_bytes(4))
+  expect " {jobs.job(number).owner}: “{jobs.job(number).thanks}”".char_count() <= width
+  expect screen.contains("“{jobs.job(number).tip}”") and screen.contains("learn how it's done")
 }
 
 test "a small terminal gets a note, and can still quit" {
@@ -199,4 +201,62 @@ test "? shows the help, and the key that closes it does nothing else" {
   expect player.press("o").contains("Covers to open: 2 of 2") and not player.app.is_help_open
   _ = player.press("?\x03")
   expect player.session.has_quit()
+}
+
+const any_key = [
+  right,
+  left,
+  up,
+  down,
+  "f",
+  "b",
+  " ",
+  "e",
+  "o",
+  "r",
+  "n",
+  "?",
+  "0",
+  "7",
+  "\x7f",
+  "C",
+  "K",
+]
+
+test "toys with different faults look the same until one clicks or its damage is opened" (
+  choices: List<u8>,
+) {
+  fault = Fault { candidate: Candidate { kind: :bent, gear: 4 }, tooth: 7 }
+  var one = playing(chipped_puzzle()), other = playing(Puzzle.offer(sample_train(), fault, [0], 2))
+  for choice in choices.first_items(40) {
+    key = any_key[choice % any_key.size]
+    screens = (one.press(key), other.press(key))
+    for repair in [one.app.bench.repair, other.app.bench.repair] {
+      if repair.last_click is not none or repair.outcome() is not :in_progress { return }
+      if repair.look_at(3) is not :hidden or repair.look_at(4) is not :hidden { return }
+    }
+
+    expect screens.0 == screens.1
+  }
+}
+
+test "whatever is pressed, every mark is a click and every message fits" (
+  seed: u32,
+  choices: List<u8>,
+) {
+  var player = Player.new(App.new(seed, 1 + seed % (jobs.regular_count + 1)))
+  for choice in choices.first_items(40) {
+    _ = player.press(any_key[choice % any_key.size])
+    while player.app.bench.winding is not none { player.app.tick() }
+    expect tui.wrap([tui.Run { text: player.app.bench.message }], width - 2).size <= 2
+  }
+
+  // Opening covers until the job ends reveals the fault.
+  _ = player.press("A{"{down}or".repeat(11)}")
+  repair = player.app.bench.repair
+  fault = repair.revealed_fault() else panic("the job didn't end")
+  for mark in player.app.bench.notebook.marks {
+    expect not mark.going_forward or fault.clicks(repair.train(), mark.step, :forward)
+    expect not mark.going_back or fault.clicks(repair.train(), mark.step, :back)
+  }
 }

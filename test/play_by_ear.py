@@ -1,0 +1,146 @@
+#!/usr/bin/env python3
+"""Plays every job in the built program as a person would, knowing only what's on the screen.
+
+It reads the diagram, cranks both ways, and works out the fault from the clicks. Exactly one
+candidate has to fit, and opening that one has to earn three stars.
+"""
+import fcntl
+import os
+import pty
+import re
+import select
+import struct
+import sys
+import termios
+from fractions import Fraction
+
+JOBS = 9
+STEPS = 400  # more than twice the longest rhythm
+SIDES = [(0, -1), (1, 0), (0, 1), (-1, 0)]  # clockwise from the top
+
+
+class Game:
+    def __init__(self, seed):
+        self.pid, self.fd = pty.fork()
+        if self.pid == 0:
+            fcntl.ioctl(0, termios.TIOCSWINSZ, struct.pack("HHHH", 24, 80, 0, 0))
+            os.environ.update(TERM="xterm", LANG="C.UTF-8")
+            os.execv(os.environ["PROGRAM"], ["clockwork", "--seed", str(seed)])
+        self.cells = [[" "] * 80 for _ in range(24)]
+        self.row = self.column = 0
+        self.pending = b""
+
+    def text(self):
+        return "\n".join("".join(row) for row in self.cells)
+
+    def read(self, seconds):
+        if not select.select([self.fd], [], [], seconds)[0]:
+            return False
+        self.pending += os.read(self.fd, 65536)
+        token = rb"\x1b\[([ -?]*)([@-~])|\x1b[78]|([\0-\x1a -~]|[\xc0-\xdf].|[\xe0-\xef]..)"
+        while found := re.match(token, self.pending, re.S):
+            self.pending = self.pending[found.end():]
+            self.show(*found.groups())
+        return True
+
+    def show(self, parameters, command, char):
+        if command == b"H":
+            row, _, column = parameters.partition(b";")
+            self.row, self.column = int(row or 1) - 1, int(column or 1) - 1
+        elif command == b"G":
+            self.column = int(parameters or 1) - 1
+        elif command == b"K":
+            self.cells[self.row][self.column:] = " " * (80 - self.column)
+        elif char and char >= b" ":
+            self.cells[self.row][self.column] = char.decode()
+            self.column += 1
+
+    def press(self, keys, pattern):
+        """Types the keys, and waits for a frame that matches."""
+        os.write(self.fd, keys.encode())
+        while not re.search(pattern, self.text()):
+            assert self.read(30), f"no {pattern} in\n{self.text()}"
+        while self.pending:
+            assert self.read(30)
+
+
+def read_diagram(game):
+    """Returns each gear's letter, turns for a step (clockwise is positive) and meshes by side."""
+    screen = game.text().split("\n")
+    boxes = {}
+    for x in range(4):
+        for y in range(3):
+            if teeth := re.search(r"(\d+) teeth", screen[4 + 4 * y][1 + 12 * x:11 + 12 * x]):
+                boxes[x, y] = (screen[3 + 4 * y][3 + 12 * x], int(teeth[1]))
+    crank = next(cell for cell in boxes if boxes[cell][0] == "A")
+    speeds, meshes, queue = {"A": Fraction(1, boxes[crank][1])}, {}, [crank]
+    for x, y in queue:
+        name, teeth = boxes[x, y]
+        meshes[name] = {}
+        for side, (dx, dy) in enumerate(SIDES):
+            if (x + dx, y + dy) not in boxes:
+                continue
+            link = screen[4 + 4 * y + 2 * dy][5 + 12 * x + 6 * dx]
+            other, other_teeth = boxes[x + dx, y + dy]
+            if link == ">":
+                meshes[name][side] = other
+            if link != " " and other not in speeds:
+                speeds[other] = speeds[name] * (Fraction(-teeth, other_teeth) if link == ">" else 1)
+                queue.append((x + dx, y + dy))
+    return speeds, meshes
+
+
+def listen(game):
+    """Returns the steps that click going forward, and those that click coming back."""
+    heard = {1: [], -1: []}
+    step = 0
+    for way, key in [(1, "\x1b[C"), (-1, "\x1b[D")]:
+        for _ in range(STEPS):
+            step += way
+            game.press(key, rf"▲.* step {step} ")
+            if "CLICK!" in game.text():
+                heard[way].append(step)
+    return heard
+
+
+def explanations(speeds, meshes, heard):
+    """Returns the kinds and gears that would click at just these steps."""
+    first = (heard[1] + heard[-1])[0]
+    spans = {1: range(1, STEPS + 1), -1: range(STEPS - 1, -1, -1)}
+
+    def fits(clicks):
+        return all([s for s in spans[way] if clicks(s - first, way)] == heard[way] for way in heard)
+
+    found = set()
+    for gear, speed in speeds.items():
+        for start, other in meshes[gear].items():
+            def in_mesh(steps):
+                return (start + 4 * speed * steps) % 4 in meshes[gear]
+
+            if fits(lambda steps, _: in_mesh(steps)):
+                found.add(("chipped", gear))
+            if fits(lambda steps, way: speed * way > 0 and in_mesh(steps)):
+                found.add(("bent", gear))
+            if fits(lambda steps, _: speed * steps % 1 == 0 and speeds[other] * steps % 1 == 0):
+                found.add(("worn", "".join(sorted(gear + other))))
+    return found
+
+
+game = Game(int(sys.argv[1]) if len(sys.argv) > 1 else 2027)
+for job in range(1, JOBS + 1):
+    game.press("", rf"(?s)Job {job} .* step 0 .*o open")
+    speeds, meshes = read_diagram(game)
+    found = explanations(speeds, meshes, listen(game))
+    assert len(found) == 1, f"{found} fit\n{game.text()}"
+    kind, gears = found.pop()
+    game.press("".join(gear + "or" for gear in gears), rf"(?s)(was|were) {kind}.*★★★.*n next toy")
+    os.write(game.fd, b"n")
+
+game.press("", rf"★ {3 * JOBS} ")
+os.write(game.fd, b"q")
+try:
+    while game.read(30):
+        pass
+except OSError:  # The terminal has closed.
+    pass
+assert os.waitpid(game.pid, 0)[1] == 0
