@@ -55,7 +55,7 @@ pub fn draw(bench: Bench) -> Frame {
   strip.put(window.column(bench.repair.step), 4, "▲", styles.strong)
   frame.put(note_column, 4, "step {bench.repair.step}", styles.strong)
   if bench.notebook.gap_at(bench.repair.step) is some(gap) {
-    frame.put(note_column, 1, "{gap.size()} steps =", styles.strong)
+    frame.put(note_column, 1, "gap of {gap.size()}", styles.strong)
   }
 
   // A gear and its driver are the two that could be a worn pair.

@@ -108,7 +108,7 @@ test "another command stops the winding" {
 test "the tape keeps the crank and its gap in view, however far apart they are" {
   var player = playing(chipped_puzzle())
   screen = player.press("{right.repeat(24)} {right.repeat(480)} {left.repeat(1000)}")
-  expect screen.count("►") == 2 and screen.contains("▲") and screen.contains("480 steps")
+  expect screen.count("►") == 2 and screen.contains("▲") and screen.contains("gap of 480")
 }
 
 test "the tape measures a gap in turns of a gear and of its driver" {
