@@ -12,3 +12,13 @@
 4. **The covers are few, but enough.** I can't open more than the job allows, and that's always enough to reach the damage.
 5. **I win by mending.** The drummer is mended when every damaged gear is replaced, and not before.
 6. **A closed cover keeps its secret** until the job is over.
+
+## Other rules
+- A toy's rhythm repeats within 180 steps, so winding gives up after that many without a click. The crank has no end stop, and its step can be negative.
+- A click belongs to the step that the crank arrives at, so it falls on the same step in both directions.
+- The gears in windows are always sound, and the crank's gear always has a window.
+- Only a damaged gear whose cover is open can be replaced. A refused command costs nothing.
+- A job is lost when no more covers may be opened and some damage is still hidden. The answer is then shown, and the same job is tried again on a new toy.
+- A mended toy earns one star, a second if no cover was opened on a sound gear, and a third if Edda did no sum for a hidden gear.
+- Only clicks can be marked. A pencilled figure runs from 1 to 999, and isn't checked.
+- Nothing is saved. `--job` takes 1 to 8, where 8 is the first walk-in.
