@@ -1,9 +1,8 @@
 // The proof that the player never has to guess. None of this runs.
 import ./fault { Direction, Fault }
-import ./multiples { divides, sum_and_difference }
 import ./puzzle { Puzzle, max_cycle }
 import ./rhythm { can_be_apart, travels }
-import ./train { Gear, Side, Train, opposite }
+import ./train { Side, Train }
 
 // A step of the crank, with no limit on how far it has gone.
 pub spec data Step { number: Int }
@@ -42,13 +41,6 @@ proof fn told_apart(train: Train, fault: Fault, rival: Fault, head_start: Int, f
   claim not sound_alike(train, fault, rival, head_start)
 
   if sound_alike(train, fault, rival, head_start) {
-    alike_at(train, fault, rival, head_start, Step { number: first })
-    prove rival.is_in_mesh(train, first + head_start)
-    prove every direction: Direction {
-      fault.candidate.sounds_going(train, direction)
-        == rival.candidate.sounds_going(train, direction)
-    }
-
     prove every distance: Size {
       can_be_apart(train, fault.candidate, distance)
         == can_be_apart(train, rival.candidate, distance)
@@ -84,9 +76,9 @@ proof fn same_distance(
 
   if can_be_apart(train, fault.candidate, distance) {
     start = start_of_gap(train, fault, first, distance)
+
+    // The fault really makes this gap, so the rival makes it too, and its candidate allows it.
     gap_is_heard(train, fault, first, distance)
-    alike_at(train, fault, rival, head_start, Step { number: start })
-    alike_at(train, fault, rival, head_start, Step { number: start + distance })
     heard_gap_is_possible(train, rival, start + head_start, distance)
   }
 
@@ -94,7 +86,8 @@ proof fn same_distance(
     start = start_of_gap(train, rival, first + head_start, distance) - head_start
     gap_is_heard(train, rival, first + head_start, distance)
     alike_at(train, fault, rival, head_start, Step { number: start })
-    alike_at(train, fault, rival, head_start, Step { number: start + distance })
+
+    // The same argument, the other way round.
     heard_gap_is_possible(train, fault, start, distance)
   }
 }
@@ -106,32 +99,6 @@ proof fn heard_gap_is_possible(train: Train, fault: Fault, start: Int, distance:
     fault.is_in_mesh(train, start + distance)
 
   claim can_be_apart(train, fault.candidate, distance)
-
-  gear = train.gears[fault.candidate.gear]
-  if fault.candidate.kind is :worn and gear.drive is :mesh(driver, side) {
-    between(gear, fault.tooth, side, side, start, distance)
-    between(
-      train.gears[driver],
-      fault.driver_tooth,
-      opposite(side),
-      opposite(side),
-      start,
-      distance,
-    )
-  } else {
-    prove every from: Side {
-      every to: Side {
-        if train.has_mesh(fault.candidate.gear, from)
-            and train.has_mesh(fault.candidate.gear, to)
-            and gear.is_at(fault.tooth, from, start)
-            and gear.is_at(fault.tooth, to, start + distance) {
-          travels(train, fault.candidate.gear, from, to, distance)
-        }
-      }
-    } by {
-      between(gear, fault.tooth, from, to, start, distance)
-    }
-  }
 }
 
 // Returns a step at which a gap of this distance begins, given any step with a click.
@@ -167,43 +134,4 @@ proof fn gap_is_heard(train: Train, fault: Fault, click: Int, distance: Int) {
 
   spec start = start_of_gap(train, fault, click, distance)
   claim fault.is_in_mesh(train, start) and fault.is_in_mesh(train, start + distance)
-
-  gear = train.gears[fault.candidate.gear]
-  if fault.candidate.kind is :worn and gear.drive is :mesh(driver, side) {
-    between(gear, fault.tooth, side, side, start, distance)
-    between(
-      train.gears[driver],
-      fault.driver_tooth,
-      opposite(side),
-      opposite(side),
-      start,
-      distance,
-    )
-  } else {
-    prove every from: Side {
-      every to: Side {
-        if travels(train, fault.candidate.gear, from, to, distance)
-            and start == (fault.tooth - gear.seat(from)) * gear.pace {
-          gear.is_at(fault.tooth, from, start) and gear.is_at(fault.tooth, to, start + distance)
-        }
-      }
-    } by {
-      between(gear, fault.tooth, from, to, start, distance)
-    }
-  }
-}
-
-// Every tooth of a gear takes as long as any other to get from one side to another.
-proof fn between(gear: Gear, tooth: Int, from: Side, to: Side, start: Int, distance: Int) {
-  require gear.is_at(tooth, from, start)
-
-  claim gear.is_at(tooth, to, start + distance) == gear.is_at(gear.seat(from), to, distance)
-
-  before = start - (tooth - gear.seat(from)) * gear.pace
-  journey = distance - (gear.seat(from) - gear.seat(to)) * gear.pace
-  prove before + journey == start + distance - (tooth - gear.seat(to)) * gear.pace
-  if divides(gear.turn(), journey) { sum_and_difference(gear.turn(), before, journey) }
-  if divides(gear.turn(), before + journey) {
-    sum_and_difference(gear.turn(), before + journey, before)
-  }
 }

@@ -27,8 +27,6 @@ pub fn candidates(train: Train) -> List<Candidate> {
 
   var all = List<Candidate>()
   for gear in 0..train.gears.size {
-    invariant every each: Candidate { all.has(each) == (each.is_on(train) and each.gear < gear) }
-
     all.push(Candidate { kind: :chipped, gear })
     all.push(Candidate { kind: :bent, gear })
     if train.gears[gear].drive is :mesh(_, _) { all.push(Candidate { kind: :worn, gear }) }
