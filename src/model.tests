@@ -1,11 +1,9 @@
 // Checks the workshop's puzzles against a slow model, which knows only the diagram: the tooth
 // counts, and what meshes with what on which side. It follows angles, and not tooth numbers.
-import random
 import ./fault { Direction, Kind }
-import ./jobs { job, regular_count }
 import ./puzzle { Puzzle }
+import ./samples { job_count, puzzle_for }
 import ./train { Train }
-import ./workshop
 
 // Angles are in units of which this many make a turn, so that every gear's speed is a whole number.
 const full_turn = 4 * 1024 * 243 * 25 * 49
@@ -73,13 +71,8 @@ fn heard(puzzle: Puzzle, direction: Direction) -> List<Int> {
   clicks.map(n => n - first).filter(distance => distance < steps_heard)
 }
 
-fn puzzle_for(seed: u32, number: Int) -> Puzzle {
-  var rng = random.new(seed)
-  workshop.make_puzzle(edit rng, job(number))
-}
-
 test "every gear stands at the model's angle" (seed: u32, step: i32) {
-  train = puzzle_for(seed, 1 + seed % (regular_count + 1)).train
+  train = puzzle_for(seed, 1 + seed % job_count).train
   for at, speed in speeds(train) {
     gear = train.gears[at]
     angle = exact_quotient(full_turn, gear.turn()) * gear.position(step)
@@ -88,7 +81,7 @@ test "every gear stands at the model's angle" (seed: u32, step: i32) {
 }
 
 test "the fault's candidate explains what's heard, and no other does" (seed: u32) {
-  puzzle = puzzle_for(seed, 1 + seed % (regular_count + 1))
+  puzzle = puzzle_for(seed, 1 + seed % job_count)
   forward = heard(puzzle, :forward)
   back = heard(puzzle, :back)
   expect not forward.is_empty() or not back.is_empty()

@@ -1,7 +1,10 @@
 // Toys that several modules' tests share.
+import random
 import ./fault { Candidate, Fault }
+import ./jobs
 import ./puzzle { Puzzle }
 import ./train { Train }
+import ./workshop
 
 //  A 12 >< B 16 == C 8 >< E 15
 //                  ><
@@ -38,4 +41,13 @@ pub fn worn_puzzle() -> Puzzle {
 pub fn bent_puzzle() -> Puzzle {
   fault = Fault { candidate: Candidate { kind: :bent, gear: 1 }, tooth: 0 }
   Puzzle.offer(sample_train(), fault, [0], 1)
+}
+
+// The regular jobs and the first walk-in.
+pub const job_count = jobs.regular_count + 1
+
+// Returns the toy that `--job NUMBER --seed SEED` begins with.
+pub fn puzzle_for(seed: Int, number: Int) -> Puzzle {
+  var rng = random.new(seed)
+  workshop.make_puzzle(edit rng, jobs.job(number))
 }

@@ -1,27 +1,8 @@
-// A Session runs the view with no terminal.
 import ./fault { Candidate, Fault }
 import ./jobs
+import ./player { Player, any_key, down, left, playing, right, up }
 import ./puzzle { Puzzle }
-import ./repair { Repair }
 import ./samples { bent_puzzle, chipped_puzzle, sample_train, worn_puzzle }
-
-const right = "\x1b[C"
-const left = "\x1b[D"
-const up = "\x1b[A"
-const down = "\x1b[B"
-
-type Player { app: App, session: ui.Session }
-
-fn Player.new(take app: App) -> Player { Player { app, session: ui.Session.new((80, 24)) } }
-
-fn playing(take puzzle: Puzzle) -> Player { Player.new(App.with_toy(Repair.new(puzzle))) }
-
-// Returns the text on the screen after these keys are typed.
-fn Player.press(edit self, keys: Str) -> Text {
-  @session.send_keys(keys)
-  edit app = @app
-  @session.render((edit provider) => with ui.View = edit provider { show(edit app) }).text()
-}
 
 // Presses f or b, and lets time pass until the crank stops.
 fn Player.wind(edit self, key: Str) -> Text {
@@ -202,26 +183,6 @@ test "? shows the help, and the key that closes it does nothing else" {
   _ = player.press("?\x03")
   expect player.session.has_quit()
 }
-
-const any_key = [
-  right,
-  left,
-  up,
-  down,
-  "f",
-  "b",
-  " ",
-  "e",
-  "o",
-  "r",
-  "n",
-  "?",
-  "0",
-  "7",
-  "\x7f",
-  "C",
-  "K",
-]
 
 test "toys with different faults look the same until one clicks or its damage is opened" (
   choices: List<u8>,

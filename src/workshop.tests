@@ -1,9 +1,5 @@
 import ./jobs { job, regular_count }
-
-fn puzzle_for(seed: Int, number: Int) -> Puzzle {
-  var rng = random.new(seed)
-  make_puzzle(edit rng, job(number))
-}
+import ./samples { puzzle_for }
 
 test "every job gets the toy that it asks for, and the toy fits the diagram" {
   number = each(1..=regular_count + 1)

@@ -1,0 +1,48 @@
+// A player for the tests of the screen. A Session runs the view with no terminal.
+import extra/term_ui as ui
+import extra/tui { Frame }
+import ./app { App }
+import ./puzzle { Puzzle }
+import ./repair { Repair }
+import ./view
+
+pub const right = "\x1b[C"
+pub const left = "\x1b[D"
+pub const up = "\x1b[A"
+pub const down = "\x1b[B"
+
+pub const any_key = [
+  right,
+  left,
+  up,
+  down,
+  "f",
+  "b",
+  " ",
+  "e",
+  "o",
+  "r",
+  "n",
+  "?",
+  "0",
+  "7",
+  "\x7f",
+  "C",
+  "K",
+]
+
+pub data Player { app: App, session: ui.Session }
+
+pub fn Player.new(take app: App) -> Player { Player { app, session: ui.Session.new((80, 24)) } }
+
+pub fn playing(take puzzle: Puzzle) -> Player { Player.new(App.with_toy(Repair.new(puzzle))) }
+
+// Returns the screen, with its styles, after these keys are typed.
+pub fn Player.frame_after(edit self, keys: Str) -> Frame {
+  @session.send_keys(keys)
+  edit app = @app
+  @session.render((edit provider) => with ui.View = edit provider { view.show(edit app) })
+}
+
+// Returns the text on the screen after these keys are typed.
+pub fn Player.press(edit self, keys: Str) -> Text { @frame_after(keys).text() }
