@@ -51,8 +51,9 @@ pub fn working(train: Train, at: Size) -> Text {
     :shaft(driver, _) => "shares a shaft with {letter(driver)}, so they both take"
     :mesh(driver, _) => {
       turn = train.gears[driver].turn()
-      "meshes with {letter(driver)}, which takes {turn} steps for its {train.gears[driver].teeth} teeth.\n"
-        + "So it takes {turn} ÷ {train.gears[driver].teeth} × {gear.teeth} ="
+      teeth = train.gears[driver].teeth
+      "meshes with {letter(driver)}, which takes {turn} steps for its {teeth} teeth. So it takes\n"
+        + "{turn} ÷ {teeth} × {gear.teeth} ="
     }
   }
 

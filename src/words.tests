@@ -1,0 +1,76 @@
+import extra/tui
+import ./fault { candidates }
+import ./jobs
+import ./player { playing }
+import ./repair { Click }
+import ./samples { bent_puzzle, chipped_puzzle, job_count, puzzle_for, worn_puzzle }
+
+// A message gets two lines of the screen, less a column on each side.
+fn fits(message: Str, lines: Int = 2) -> Bool {
+  tui.wrap([tui.Run { text: message }], 78).size <= lines
+}
+
+// The last two gears have 30 teeth and take 120 steps, so Edda's sum has all the digits that it
+// can.
+fn slowest_train() -> Train {
+  var train = Train.new(30)
+  train.add_on_shaft(0, :right, 15)
+  train.add_meshed(1, :right, 30)
+  train.add_on_shaft(2, :right, 15)
+  for driver in 3..6 { train.add_meshed(driver, :right, 30) }
+  train
+}
+
+test "Edda's answer ends on the screen, direction and all" {
+  var player = playing(puzzle_for(31, 6))
+  expect player.press("Ie").contains("It turns clockwise as you crank forward.”")
+}
+
+test "Edda's longest sums fit" {
+  train = slowest_train()
+  expect working(train, each(5, 6)).contains("120 ÷ 30 × 30 = 120")
+  expect fits(working(train, each(0..train.gears.size)))
+}
+
+test "every gear's sum fits, and so does every candidate's diagnosis" {
+  number = each(1..=job_count)
+  for seed in 0..40 {
+    train = puzzle_for(seed, number).train
+    for gear in 0..train.gears.size { expect fits(working(train, gear)) }
+    for candidate in candidates(train) {
+      fault = candidate.engaged_at(train, 0) else panic("every gear starts on a tooth")
+      expect fits(diagnosis(train, fault), lines: 1)
+    }
+  }
+}
+
+test "a click, and a full list of gaps, fit however far the crank has gone" {
+  expect fits(click(Int.min_value(), each(Direction.all)))
+  var notebook = Notebook.new()
+  for at in 1..=12 {
+    notebook.mark(Click { step: -at * 999_999_999, direction: :back })
+  }
+
+  expect notebook.marks.all(mark => fits(marked(notebook, mark.step)))
+}
+
+test "the set phrases fit" {
+  for direction in Direction.all {
+    expect fits(winding(direction)) and fits(no_click(direction, 180))
+  }
+
+  for refusal in Refusal.all { expect fits(refused(refusal, 10)) }
+  for number in 1..=job_count { expect fits(welcome(jobs.job(number))) }
+  expect fits(nothing_to_mark) and fits(no_need_to_pencil(10)) and fits(half_mended(10))
+  expect fits(mended(each(false, true), each(false, true)))
+}
+
+test "what's said at an open cover fits" {
+  for puzzle in [chipped_puzzle(), bent_puzzle(), worn_puzzle()] {
+    for gear in 1..puzzle.train.gears.size {
+      var repair = Repair.new(puzzle)
+      repair.open_cover(gear)
+      expect fits(opened(repair, gear))
+    }
+  }
+}
