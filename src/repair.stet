@@ -28,11 +28,19 @@ pub type Repair {
   claim opened_count(@covers) <= @puzzle.covers_allowed
   // Nothing that the player does changes the toy or its fault.
   claim every method { @puzzle == old @puzzle }
+  // Only the crank moves the gears, or makes a click.
+  claim every method except [crank] { @step == old @step and @last_click == old @last_click }
+  claim if @last_click is some(click) { @is_real(click) }
 
 fn opened_count(covers: [Cover]) -> Int { covers.count(cover => cover is :open | :replaced) }
 
+// Whether the toy's fault makes this click.
+pub spec fn Repair.is_real(self, click: Click) -> Bool {
+  @puzzle.fault.is_heard(@puzzle.train, click.step, click.direction)
+}
+
 pub fn Repair.new(take puzzle: Puzzle) -> Repair {
-  claim result.puzzle == puzzle and result.step == 0
+  claim result.puzzle == puzzle and result.step == 0 and result.last_click is none
   claim result.covers_left() == puzzle.covers_allowed
 
   covers = List.filled_by(puzzle.train.gears.size, gear => {
@@ -148,6 +156,27 @@ pub fn Repair.revealed_fault(self) -> Fault? {
   claim (result is none) == (@outcome() is :in_progress)
 
   if @outcome() is :in_progress { none } else { @puzzle.fault }
+}
+
+// Cranking one way and then the other puts every gear back, even with a cover opened and a gear
+// replaced in between. Only the proof uses this.
+pub fn cranking_back_undoes(
+  take start: Repair,
+  out: Direction,
+  home: Direction,
+  gear: Size,
+) -> Bool {
+  require out != home, gear < start.gear_count()
+
+  claim result
+
+  var repair = start
+  before = repair.train().gears[gear].position(repair.step)
+  _ = repair.crank(out)
+  repair.open_cover(gear) catch _ {}
+  repair.replace_gear(gear) catch _ {}
+  _ = repair.crank(home)
+  repair.train().gears[gear].position(repair.step) == before
 }
 
 // A player who has worked out the fault can always mend the toy. Only the proof uses this.

@@ -49,6 +49,15 @@ test "the job is lost when the last cover leaves damage hidden" {
   expect repair.replace_gear(1) fails :job_is_over
 }
 
+test "opening a cover and replacing a gear leave the crank where it was" {
+  var repair = Repair.new(chipped_puzzle())
+  _ = repair.listen(:forward, 31)
+  repair.open_cover(3)
+  expect repair.step == 31 and repair.listen(:forward, 20) == [48]
+  repair.replace_gear(3)
+  expect repair.step == 51 and repair.last_click == Click { step: 48, direction: :forward }
+}
+
 test "a refusal costs no cover" {
   var repair = Repair.new(chipped_puzzle())
   repair.open_cover(1)
