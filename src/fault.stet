@@ -57,6 +57,10 @@ pub fn Fault.is_on(self, train: Train) -> Bool {
 pub fn Fault.damaged_tooth(self, train: Train, gear: Size) -> Size? {
   require @is_on(train)
 
+  claim (result is not none)
+    == (gear == @candidate.gear
+      or @candidate.kind is :worn and train.gears[@candidate.gear].driver() == gear)
+
   if gear == @candidate.gear { return @tooth }
   is_driver = train.gears[@candidate.gear].drive is :mesh(driver, _) and driver == gear
   if @candidate.kind is :worn and is_driver { @driver_tooth } else { none }
@@ -106,6 +110,18 @@ pub fn Fault.clicks(self, train: Train, step: Int, direction: Direction) -> Bool
   claim result == @is_heard(train, step, direction)
 
   @candidate.sounds_going(train, direction) and @is_engaged(train, step)
+}
+
+// The teeth that the player has to replace are the ones that she hears: each is in a mesh at every
+// click.
+pub proof fn a_click_comes_from_the_damage(train: Train, fault: Fault, step: Int, gear: Size) {
+  require fault.is_on(train), fault.is_in_mesh(train, step), gear < train.gears.size
+
+  claim if fault.damaged_tooth(train, gear) is some(tooth) {
+    any side: Side {
+      train.has_mesh(gear, side) and train.gears[gear].is_at(tooth, side, step)
+    }
+  }
 }
 
 // Returns this candidate's fault on the teeth that are in a mesh at `step`, or none if no tooth of

@@ -32,6 +32,13 @@ pub fn Puzzle.offer(
   take windows: List<Size>,
   covers_allowed: Size,
 ) -> Puzzle {
+  claim if succeeds {
+    result.train == old train
+      and result.fault == fault
+      and result.windows == old windows
+      and result.covers_allowed == covers_allowed
+  }
+
   if not fault.is_on(train) { fail Unfair.no_such_teeth }
   if covers_allowed < damaged_count(fault) { fail Unfair.too_few_covers }
   if windows.any(gear => fault.damaged_tooth(train, gear) is not none) {

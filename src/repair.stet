@@ -24,8 +24,16 @@ pub type Repair {
 }
   claim @covers.size == @puzzle.train.gears.size
   claim every gear, cover in @covers { cover is not :window or @puzzle.damaged_tooth(gear) is none }
-  // No more covers are ever open than the job allows.
+  claim every gear, cover in @covers {
+    cover is not :replaced or @puzzle.damaged_tooth(gear) is not none
+  }
+  // No more covers are ever open than the job allows, and none is shut again to make room.
   claim opened_count(@covers) <= @puzzle.covers_allowed
+  claim every method {
+    every gear, cover in old @covers {
+      cover is :closed or @covers[gear] == cover or @covers[gear] is :replaced
+    }
+  }
   // Nothing that the player does changes the toy or its fault.
   claim every method { @puzzle == old @puzzle }
   // Only the crank moves the gears, or makes a click.
@@ -42,11 +50,18 @@ pub spec fn Repair.is_real(self, click: Click) -> Bool {
 pub fn Repair.new(take puzzle: Puzzle) -> Repair {
   claim result.puzzle == puzzle and result.step == 0 and result.last_click is none
   claim result.covers_left() == puzzle.covers_allowed
+  claim every gear, cover in result.covers {
+    if puzzle.windows.has(gear) { cover is :window } else { cover is :closed }
+  }
+
+  claim result.outcome() is :in_progress
 
   covers = List.filled_by(puzzle.train.gears.size, gear => {
     if puzzle.windows.has(gear) { Cover.window } else { Cover.closed }
   })
 
+  spec damaged = puzzle.fault.candidate.gear
+  prove puzzle.damaged_tooth(damaged) is not none and covers[damaged] is :closed
   Repair { puzzle, covers }
 }
 
@@ -56,10 +71,17 @@ pub fn Repair.gear_count(self) -> Size { @covers.size }
 
 pub fn Repair.covers_allowed(self) -> Size { @puzzle.covers_allowed }
 
-pub fn Repair.covers_left(self) -> Size { @puzzle.covers_allowed - opened_count(@covers) }
+pub fn Repair.covers_left(self) -> Size {
+  claim result == @puzzle.covers_allowed - @covers.count(cover => cover is not (:window | :closed))
+
+  @puzzle.covers_allowed - opened_count(@covers)
+}
 
 // Returns whether a cover was opened on a sound gear.
 pub fn Repair.has_wasted_a_cover(self) -> Bool {
+  claim result
+    == any gear, cover in @covers { cover is :open and @puzzle.damaged_tooth(gear) is none }
+
   for gear, cover in @covers {
     if cover is :open and @look_at(gear) is :sound { return true }
   }
@@ -86,6 +108,11 @@ pub fn Repair.look_at(self, gear: Size) -> Sight {
   require gear < @gear_count()
 
   claim (result is :hidden) == (@covers[gear] is :closed)
+  claim (result is :replaced) == (@covers[gear] is :replaced)
+  claim if result is :sound { @puzzle.damaged_tooth(gear) is none }
+  claim if result is :damaged(kind, tooth) {
+    kind == @puzzle.fault.candidate.kind and @puzzle.damaged_tooth(gear) == tooth
+  }
 
   match @covers[gear] {
     :closed => :hidden
@@ -154,6 +181,7 @@ pub fn Repair.outcome(self) -> Outcome {
 // Returns the fault once the job is over.
 pub fn Repair.revealed_fault(self) -> Fault? {
   claim (result is none) == (@outcome() is :in_progress)
+  claim if result is some(fault) { fault == @puzzle.fault }
 
   if @outcome() is :in_progress { none } else { @puzzle.fault }
 }
@@ -177,6 +205,17 @@ pub fn cranking_back_undoes(
   repair.replace_gear(gear) catch _ {}
   _ = repair.crank(home)
   repair.train().gears[gear].position(repair.step) == before
+}
+
+// A drummer who's been called mended never stumbles again. Only the proof uses this.
+pub fn stays_mended(edit repair: Repair, direction: Direction) -> Bool {
+  require repair.outcome() is :mended
+
+  claim result
+
+  spec damaged = repair.puzzle.fault.candidate.gear
+  prove repair.puzzle.damaged_tooth(damaged) is not none and repair.covers[damaged] is :replaced
+  not repair.crank(direction) and repair.outcome() is :mended
 }
 
 // A player who has worked out the fault can always mend the toy. Only the proof uses this.

@@ -125,6 +125,9 @@ fn attempt(edit rng: Rng, job: Job) -> Puzzle {
 }
 
 pub fn make_puzzle(edit rng: Rng, job: Job) -> Puzzle {
+  claim result.covers_allowed == job.covers_allowed
+  claim result.windows.has(0)
+
   loop {
     return attempt(edit rng, job) catch _ { continue }
   }
