@@ -13,3 +13,23 @@ pub proof fn counting_teeth(teeth: Int, pace: Int, seat: Int, tooth: Int, step: 
   ahead = if tooth >= seat { tooth - seat } else { tooth - seat + teeth }
   prove (moved % pace == 0 and (seat + moved / pace) % teeth == tooth) == (moved == ahead * pace)
 }
+
+// Dividing a product by a common factor leaves a multiple of both numbers.
+pub proof fn common_multiple(a: Int, b: Int, factor: Int) {
+  require a > 0, b > 0, divides(factor, a), divides(factor, b)
+
+  spec multiple = a * b / factor
+  claim multiple >= 1 and divides(a, multiple) and divides(b, multiple)
+
+  prove multiple == a * (b / factor)
+  prove multiple == b * (a / factor)
+}
+
+// Adding a multiple of a multiple leaves the remainder as it was.
+pub proof fn adding_multiples(divisor: Int, n: Int, multiple: Int, times: Int) {
+  require divides(divisor, multiple)
+
+  claim divides(divisor, n + times * multiple) == divides(divisor, n)
+
+  prove times * multiple == times * (multiple / divisor) * divisor
+}

@@ -14,6 +14,7 @@ pub type Puzzle {
 }
   claim @fault.is_on(@train)
   claim @covers_allowed >= damaged_count(@fault)
+  claim rhythm.cycle(@train, @fault.candidate) <= max_cycle
   claim any step in 0..max_cycle { @fault.is_in_mesh(@train, step) }
   claim rhythm.has_no_double(@train, @fault.candidate)
   // No damage shows through a window.

@@ -30,3 +30,15 @@ test "nor is a fault that's impossible, visible, out of reach or too slow" {
   expect Puzzle.offer(train, fault_of(:worn, 4), [0], 1) fails :too_few_covers
   expect Puzzle.offer(train, fault_of(:worn, 4), [0], 2) fails :too_slow
 }
+
+test "a rhythm of 180 steps is offered, and one of 182 isn't" {
+  (first, second, is_offered) = each((18, 20, true), (14, 26, false))
+  var train = Train.new(first)
+  train.add_meshed(0, :right, second)
+  fault = Candidate { kind: :worn, gear: 1 }.engaged_at(train, 179) else panic("no teeth")
+  if is_offered {
+    expect Puzzle.offer(train, fault, [], 2) succeeds
+  } else {
+    expect Puzzle.offer(train, fault, [], 2) fails :too_slow
+  }
+}

@@ -3,13 +3,28 @@ import ./fault { Candidate, Direction, candidates }
 import ./multiples { divides }
 import ./train { Side, Train }
 
-// Returns the number of steps after which this candidate's clicks repeat.
-pub fn cycle(train: Train, candidate: Candidate) -> Int {
+// Whether this many steps are whole turns of every gear that the candidate damages.
+pub spec fn is_whole_turns(train: Train, candidate: Candidate, steps: Int) -> Bool {
   require candidate.is_on(train)
 
   gear = train.gears[candidate.gear]
   if candidate.kind is :worn and gear.drive is :mesh(driver, _) {
+    divides(gear.turn(), steps) and divides(train.gears[driver].turn(), steps)
+  } else {
+    divides(gear.turn(), steps)
+  }
+}
+
+// Returns the number of steps after which this candidate's clicks repeat.
+pub fn cycle(train: Train, candidate: Candidate) -> Int {
+  require candidate.is_on(train)
+
+  claim result >= 1 and is_whole_turns(train, candidate, result)
+
+  gear = train.gears[candidate.gear]
+  if candidate.kind is :worn and gear.drive is :mesh(driver, _) {
     driver_turn = train.gears[driver].turn()
+    proof multiples.common_multiple(gear.turn(), driver_turn, gear.turn().gcd(driver_turn))
     gear.turn() * driver_turn / gear.turn().gcd(driver_turn)
   } else {
     gear.turn()
