@@ -1,63 +1,88 @@
-// The proof that the player never has to guess. None of this runs.
+// The proof that the player never has to guess, or to listen for long. None of this runs.
 import ./fault { Direction, Fault }
 import ./puzzle { Puzzle, max_cycle }
-import ./rhythm { can_be_apart, travels }
+import ./repetition { next_from }
+import ./rhythm { can_be_apart, cycle, travels }
 import ./train { Side, Train }
 
-// A step of the crank, with no limit on how far it has gone.
-pub spec data Step { number: Int }
-
-// Whether the two click alike at every step and in both directions, if `rival` has a head start.
-pub spec fn sound_alike(train: Train, fault: Fault, rival: Fault, head_start: Int) -> Bool {
+// Whether the two click alike in both directions for the 360 steps that begin at `begin`, if
+// `rival` has a head start.
+pub spec fn sound_alike(
+  train: Train,
+  fault: Fault,
+  rival: Fault,
+  head_start: Int,
+  begin: Int,
+) -> Bool {
   require fault.is_on(train), rival.is_on(train)
 
-  every step: Step {
+  every step in begin..begin + 360 {
     every direction: Direction {
-      fault.is_heard(train, step.number, direction)
-        == rival.is_heard(train, step.number + head_start, direction)
+      fault.is_heard(train, step, direction) == rival.is_heard(train, step + head_start, direction)
     }
   }
 }
 
-// No other candidate sounds like a puzzle's fault, whichever teeth it's on and wherever they began.
-pub proof fn no_rival_sounds_alike(puzzle: Puzzle, rival: Fault, head_start: Int) {
+// Any 360 steps in a row tell a puzzle's fault from every other candidate, whichever teeth that's
+// on and wherever they began.
+pub proof fn no_rival_sounds_alike(puzzle: Puzzle, rival: Fault, head_start: Int, begin: Int) {
   require rival.is_on(puzzle.train), rival.candidate != puzzle.fault.candidate
 
-  claim not sound_alike(puzzle.train, puzzle.fault, rival, head_start)
+  claim not sound_alike(puzzle.train, puzzle.fault, rival, head_start, begin)
 
+  period = cycle(puzzle.train, puzzle.fault.candidate)
   prove every step in 0..max_cycle {
     if puzzle.fault.is_in_mesh(puzzle.train, step) {
-      not sound_alike(puzzle.train, puzzle.fault, rival, head_start)
+      not sound_alike(puzzle.train, puzzle.fault, rival, head_start, begin)
     }
   } by {
-    told_apart(puzzle.train, puzzle.fault, rival, head_start, step)
+    repetition.recurs_from(puzzle.train, puzzle.fault, step, period, begin)
+    told_apart(puzzle.train, puzzle.fault, rival, head_start, begin, next_from(step, period, begin))
   }
 }
 
-proof fn told_apart(train: Train, fault: Fault, rival: Fault, head_start: Int, first: Int) {
-  require fault.is_on(train), rival.is_on(train), fault.is_in_mesh(train, first)
+// A gap that tells the two apart begins in the first 180 steps, and is at most as long again.
+proof fn told_apart(
+  train: Train,
+  fault: Fault,
+  rival: Fault,
+  head_start: Int,
+  begin: Int,
+  first: Int,
+) {
+  require fault.is_on(train), rival.is_on(train), cycle(train, fault.candidate) <= 180
+  require begin <= first < begin + 180, fault.is_in_mesh(train, first)
   require rhythm.is_told_apart(train, fault.candidate, rival.candidate)
 
-  claim not sound_alike(train, fault, rival, head_start)
+  claim not sound_alike(train, fault, rival, head_start, begin)
 
-  if sound_alike(train, fault, rival, head_start) {
-    prove every distance: Size {
+  if sound_alike(train, fault, rival, head_start, begin) {
+    alike_at(train, fault, rival, head_start, begin, first)
+    prove every distance in 1..=180 {
       can_be_apart(train, fault.candidate, distance)
         == can_be_apart(train, rival.candidate, distance)
     } by {
-      same_distance(train, fault, rival, head_start, first, distance)
+      same_distance(train, fault, rival, head_start, begin, first, distance)
     }
   }
 }
 
-proof fn alike_at(train: Train, fault: Fault, rival: Fault, head_start: Int, step: Step) {
-  require fault.is_on(train), rival.is_on(train), sound_alike(train, fault, rival, head_start)
+proof fn alike_at(
+  train: Train,
+  fault: Fault,
+  rival: Fault,
+  head_start: Int,
+  begin: Int,
+  step: Int,
+) {
+  require fault.is_on(train),
+    rival.is_on(train),
+    sound_alike(train, fault, rival, head_start, begin)
+  require begin <= step < begin + 360
 
-  claim fault.is_heard(train, step.number, :forward)
-    == rival.is_heard(train, step.number + head_start, :forward)
-  claim fault.is_heard(train, step.number, :back)
-    == rival.is_heard(train, step.number + head_start, :back)
-  claim fault.is_in_mesh(train, step.number) == rival.is_in_mesh(train, step.number + head_start)
+  claim fault.is_heard(train, step, :forward) == rival.is_heard(train, step + head_start, :forward)
+  claim fault.is_heard(train, step, :back) == rival.is_heard(train, step + head_start, :back)
+  claim fault.is_in_mesh(train, step) == rival.is_in_mesh(train, step + head_start)
 }
 
 proof fn same_distance(
@@ -65,27 +90,34 @@ proof fn same_distance(
   fault: Fault,
   rival: Fault,
   head_start: Int,
+  begin: Int,
   first: Int,
   distance: Int,
 ) {
-  require fault.is_on(train), rival.is_on(train), sound_alike(train, fault, rival, head_start)
+  require fault.is_on(train),
+    rival.is_on(train),
+    sound_alike(train, fault, rival, head_start, begin)
   require fault.is_in_mesh(train, first), rival.is_in_mesh(train, first + head_start)
+  require begin <= first < begin + 180, 1 <= distance <= 180
 
   claim can_be_apart(train, fault.candidate, distance)
     == can_be_apart(train, rival.candidate, distance)
 
   if can_be_apart(train, fault.candidate, distance) {
-    start = start_of_gap(train, fault, first, distance)
+    start = early_gap(train, fault, begin, first, distance)
 
     // The fault really makes this gap, so the rival makes it too, and its candidate allows it.
-    gap_is_heard(train, fault, first, distance)
+    early_gap_is_heard(train, fault, begin, first, distance)
+    alike_at(train, fault, rival, head_start, begin, start)
+    alike_at(train, fault, rival, head_start, begin, start + distance)
     heard_gap_is_possible(train, rival, start + head_start, distance)
   }
 
   if can_be_apart(train, rival.candidate, distance) {
-    start = start_of_gap(train, rival, first + head_start, distance) - head_start
-    gap_is_heard(train, rival, first + head_start, distance)
-    alike_at(train, fault, rival, head_start, Step { number: start })
+    start = early_gap(train, rival, begin + head_start, first + head_start, distance) - head_start
+    early_gap_is_heard(train, rival, begin + head_start, first + head_start, distance)
+    alike_at(train, fault, rival, head_start, begin, start)
+    alike_at(train, fault, rival, head_start, begin, start + distance)
 
     // The same argument, the other way round.
     heard_gap_is_possible(train, fault, start, distance)
@@ -134,4 +166,33 @@ proof fn gap_is_heard(train: Train, fault: Fault, click: Int, distance: Int) {
 
   spec start = start_of_gap(train, fault, click, distance)
   claim fault.is_in_mesh(train, start) and fault.is_in_mesh(train, start + distance)
+}
+
+// Returns the start of such a gap in the 180 steps from `begin`, given a click among them.
+spec fn early_gap(train: Train, fault: Fault, begin: Int, click: Int, distance: Int) -> Int {
+  require fault.is_on(train)
+
+  if fault.candidate.kind is :worn { return click }
+  next_from(
+    start_of_gap(train, fault, click, distance),
+    train.gears[fault.candidate.gear].turn(),
+    begin,
+  )
+}
+
+proof fn early_gap_is_heard(train: Train, fault: Fault, begin: Int, click: Int, distance: Int) {
+  require fault.is_on(train), fault.is_in_mesh(train, click), begin <= click < begin + 180
+  require can_be_apart(train, fault.candidate, distance)
+
+  spec start = early_gap(train, fault, begin, click, distance)
+  claim begin <= start < begin + 180
+  claim fault.is_in_mesh(train, start) and fault.is_in_mesh(train, start + distance)
+
+  gap_is_heard(train, fault, click, distance)
+  if fault.candidate.kind is not :worn {
+    some_start = start_of_gap(train, fault, click, distance)
+    turn = train.gears[fault.candidate.gear].turn()
+    repetition.recurs_from(train, fault, some_start, turn, begin)
+    repetition.recurs_from(train, fault, some_start + distance, turn, begin + distance)
+  }
 }

@@ -1,7 +1,6 @@
 // The proof that a toy's rhythm soon repeats, so that a silence can be trusted. None of this runs.
 //
-// The claims spell out the 180 steps that the player is promised, so raising `max_cycle` fails
-// here.
+// The claims spell out the 180 steps that the player is promised, so a larger `max_cycle` fails.
 import ./fault { Direction, Fault }
 import ./multiples
 import ./puzzle { Puzzle }

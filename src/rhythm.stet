@@ -76,7 +76,7 @@ pub fn has_clicks_apart(train: Train, candidate: Candidate, distance: Size) -> B
 pub spec fn has_telling_distance(train: Train, candidate: Candidate, rival: Candidate) -> Bool {
   require candidate.is_on(train), rival.is_on(train)
 
-  any distance: Size {
+  any distance in 1..=cycle(train, candidate) {
     can_be_apart(train, candidate, distance) != can_be_apart(train, rival, distance)
   }
 }

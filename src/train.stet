@@ -86,6 +86,7 @@ pub type Train { pub readonly gears: List<Gear> }
   // Every gear turns as its driver and the tooth counts say.
   claim @gears.size >= 1
   claim every at, gear in @gears { follows_its_driver(@gears, at, gear) }
+  claim every gear in @gears { gear.turn() <= max_turn }
 
 spec fn follows_its_driver(gears: [Gear], at: Int, gear: Gear) -> Bool {
   match gear.drive {
