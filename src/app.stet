@@ -37,6 +37,10 @@ pub type Bench {
   pub readonly steps_marched: Size = 0,  // in celebration, with the crank at rest
   is_typing: Bool = false,               // the last command was a digit
 }
+  // A winding never runs past a click.
+  claim if @winding is some(winding) {
+    winding.steps_taken < 180 and @repair.was_silent_for(winding.steps_taken, winding.direction)
+  }
 
 pub type App {
   rng: Rng,
@@ -124,14 +128,20 @@ pub fn Bench.apply(edit self, command: Command) {
 
 // Takes the next step of a winding, which stops at a click, or once no click can be coming.
 fn Bench.tick(edit self) {
+  // It gives up only if he'd never stumble, however far she cranked that way.
+  claim if old @winding is some(winding) and @winding is none and not @is_stumbling {
+    @repair.never_clicks(winding.direction)
+  }
+
   Winding { direction, steps_taken } = @winding else return
-  @winding = Winding { direction, steps_taken: steps_taken + 1 }
+  @winding = none
   @crank(direction)
-  if @is_stumbling {
-    @winding = none
-  } else if steps_taken + 1 == puzzle.max_cycle {
-    @winding = none
+  if @is_stumbling { return }
+  if steps_taken + 1 == puzzle.max_cycle {
+    proof repair.a_long_silence_lasts(@repair, direction)
     @message = words.no_click(direction, puzzle.max_cycle)
+  } else {
+    @winding = Winding { direction, steps_taken: steps_taken + 1 }
   }
 }
 
@@ -181,6 +191,10 @@ fn Bench.replace_gear(edit self) {
 }
 
 fn Bench.crank(edit self, direction: Direction) {
+  proved require @winding is none
+
+  claim @is_stumbling == @repair.would_click(@repair.step, direction)
+
   @is_stumbling = @repair.crank(direction)
   if @is_stumbling { @message = words.click(@repair.step, direction) }
 }

@@ -3,6 +3,7 @@
 // The puzzle is private, so the screen can learn of the fault only as the player does.
 import ./fault { Candidate, Direction, Fault, Kind }
 import ./puzzle { Puzzle }
+import ./repetition
 import ./train { Train }
 
 type Cover = window | closed | open | replaced
@@ -45,6 +46,34 @@ fn opened_count(covers: [Cover]) -> Int { covers.count(cover => cover is :open |
 // Whether the toy's fault makes this click.
 pub spec fn Repair.is_real(self, click: Click) -> Bool {
   @puzzle.fault.is_heard(@puzzle.train, click.step, click.direction)
+}
+
+// Whether the toy, as it is now, clicks when the crank arrives at this step.
+pub spec fn Repair.would_click(self, step: Int, direction: Direction) -> Bool {
+  not @covers.has(:replaced) and @puzzle.fault.is_heard(@puzzle.train, step, direction)
+}
+
+// Whether the steps that led up to this one, going this way, were all silent.
+pub spec fn Repair.was_silent_for(self, steps: Int, direction: Direction) -> Bool {
+  first = if direction is :forward { @step - steps + 1 } else { @step }
+  every step in first..first + steps { not @would_click(step, direction) }
+}
+
+pub spec fn Repair.never_clicks(self, direction: Direction) -> Bool {
+  every step: Int { not @would_click(step, direction) }
+}
+
+pub proof fn a_long_silence_lasts(repair: Repair, direction: Direction) {
+  require repair.was_silent_for(180, direction)
+
+  claim repair.never_clicks(direction)
+
+  first = if direction is :forward { repair.step - 179 } else { repair.step }
+  prove every step: Int { not repair.would_click(step, direction) } by {
+    if repair.would_click(step, direction) {
+      repetition.a_click_is_never_far(repair.puzzle, first, step, direction)
+    }
+  }
 }
 
 pub fn Repair.new(take puzzle: Puzzle) -> Repair {

@@ -3,6 +3,7 @@ import ./jobs
 import ./player { Player, any_key, down, left, playing, right, up }
 import ./puzzle { Puzzle }
 import ./samples { bent_puzzle, chipped_puzzle, sample_train, worn_puzzle }
+import ./train { Train }
 
 // Presses f or b, and lets time pass until the crank stops.
 fn Player.wind(edit self, key: Str) -> Text {
@@ -74,6 +75,16 @@ test "winding gives up in a silent direction" {
   var player = playing(bent_puzzle())
   expect player.wind("f").contains("180 steps forward, and not one stumble")
   expect player.wind("b").contains("stumbles at step 164, going back")
+}
+
+test "winding reaches a click on its last step, and gives up there if there's none" {
+  var train = Train.new(18)
+  train.add_meshed(0, :right, 20)
+  fault = Candidate { kind: :worn, gear: 1 }.engaged_at(train, 0) else panic("no teeth meet")
+  var player = playing(Puzzle.offer(train, fault, [], 2))
+  expect player.wind("b").contains("stumbles at step -180, going back")
+  expect player.wind("Borb").contains("180 steps back, and not one stumble")
+  expect player.app.bench.repair.step == -360
 }
 
 test "another command stops the winding" {
