@@ -4,7 +4,7 @@ import ./fault { Direction }
 import ./jobs { Job, JobNumber }
 import ./notebook { Figure, Notebook }
 import ./puzzle
-import ./repair { Repair }
+import ./repair { Click, Repair }
 import ./words
 import ./workshop
 
@@ -37,6 +37,17 @@ pub type Bench {
   pub readonly steps_marched: Size = 0,  // in celebration, with the crank at rest
   is_typing: Bool = false,               // the last command was a digit
 }
+  // No command changes the toy or its fault.
+  claim every method { @repair.is_same_toy(old @repair) }
+  // Only the crank moves the gears.
+  claim every method except [apply, tick, crank] { @repair.step == old @repair.step }
+  // Every stumble that's shown, and every mark on the tape, is a click that the fault makes.
+  claim if @is_stumbling {
+    @repair.last_click is some(click) and click.step == @repair.step
+  }
+  claim every click: Click {
+    if @notebook.has_marked(click) { @repair.is_real(click) }
+  }
   // A winding never runs past a click.
   claim if @winding is some(winding) {
     winding.steps_taken < 180 and @repair.was_silent_for(winding.steps_taken, winding.direction)
@@ -48,6 +59,10 @@ pub type App {
   earlier_stars: Size = 0,
   pub is_help_open: Bool = false,
 }
+  // The toy stays on the bench until its job is over.
+  claim every method {
+    if old @bench.repair.outcome() is :in_progress { @bench.repair.is_same_toy(old @bench.repair) }
+  }
 
 pub fn App.new(seed: u32, number: JobNumber) -> App {
   var rng = random.new(seed)
@@ -104,6 +119,9 @@ pub fn Bench.stars(self) -> Size {
 }
 
 pub fn Bench.apply(edit self, command: Command) {
+  claim @repair.step
+    == old @repair.step + if command is :crank(direction) { direction.delta } else { 0 }
+
   count = @repair.gear_count()
   if @winding is not none { (@winding, @message) = (none, "") }
   match command {
@@ -128,6 +146,9 @@ pub fn Bench.apply(edit self, command: Command) {
 
 // Takes the next step of a winding, which stops at a click, or once no click can be coming.
 fn Bench.tick(edit self) {
+  claim @repair.step
+    == old @repair.step + if old @winding is some(winding) { winding.direction.delta } else { 0 }
+
   // It gives up only if he'd never stumble, however far she cranked that way.
   claim if old @winding is some(winding) and @winding is none and not @is_stumbling {
     @repair.never_clicks(winding.direction)
@@ -193,6 +214,7 @@ fn Bench.replace_gear(edit self) {
 fn Bench.crank(edit self, direction: Direction) {
   proved require @winding is none
 
+  claim @repair.step == old @repair.step + direction.delta
   claim @is_stumbling == @repair.would_click(@repair.step, direction)
 
   @is_stumbling = @repair.crank(direction)

@@ -13,11 +13,25 @@ pub fn Gap.size(self) -> Int { @to - @from }
 pub type Figure = Int where 1 <= it <= 999
 
 pub type Notebook { pub readonly marks: List<Mark> = [], figures: Map<Size, Figure> = Map() }
+  // The tape would draw a mark that has neither direction as a click going back.
+  claim every mark in @marks { mark.going_forward or mark.going_back }
 
 pub fn Notebook.new() -> Notebook { Notebook {} }
 
+pub spec fn Mark.records(self, click: Click) -> Bool {
+  @step == click.step and if click.direction is :forward { @going_forward } else { @going_back }
+}
+
+pub spec fn Notebook.has_marked(self, click: Click) -> Bool {
+  any mark in @marks { mark.records(click) }
+}
+
 // Keeps the marks in order of their steps, with one for each step.
 pub fn Notebook.mark(edit self, click: Click) {
+  claim every other: Click {
+    @has_marked(other) == (other == click or (old self).has_marked(other))
+  }
+
   at = @marks.partition_point(mark => mark.step < click.step)
   if @marks.get(at)?.step != click.step { @marks.insert(at, Mark { step: click.step }) }
   match click.direction {

@@ -43,6 +43,8 @@ pub type Repair {
 
 fn opened_count(covers: [Cover]) -> Int { covers.count(cover => cover is :open | :replaced) }
 
+pub spec fn Repair.is_same_toy(self, other: Repair) -> Bool { @puzzle == other.puzzle }
+
 // Whether the toy's fault makes this click.
 pub spec fn Repair.is_real(self, click: Click) -> Bool {
   @puzzle.fault.is_heard(@puzzle.train, click.step, click.direction)
