@@ -6,10 +6,10 @@ import ./samples { job_count, puzzle_for }
 import ./train { Train }
 
 // Angles are in units of which this many make a turn, so that every gear's speed is a whole number.
-const full_turn = 4 * 1024 * 243 * 25 * 49
+pub const full_turn = 4 * 1024 * 243 * 25 * 49
 
 // Returns each gear's clockwise angle for one step forward.
-fn speeds(train: Train) -> List<Int> {
+pub fn speeds(train: Train) -> List<Int> {
   var found = List<Int>()
   for gear in train.gears {
     found.push(match gear.drive {
@@ -28,7 +28,7 @@ fn exact_quotient(dividend: Int, divisor: Int) -> Int {
 }
 
 // Returns the angles at which other gears mesh with this one.
-fn mesh_angles(train: Train, gear: Int) -> List<Int> {
+pub fn mesh_angles(train: Train, gear: Int) -> List<Int> {
   var angles = List<Int>()
   for at, other in train.gears {
     :mesh(driver, side) = other.drive else continue
