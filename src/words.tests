@@ -1,9 +1,10 @@
 import extra/tui
-import ./fault { candidates }
+import ./fault { Candidate, candidates }
 import ./jobs
+import ./model
 import ./player { playing }
 import ./repair { Click }
-import ./samples { bent_puzzle, chipped_puzzle, job_count, puzzle_for, worn_puzzle }
+import ./samples { bent_puzzle, chipped_puzzle, job_count, puzzle_for, sample_train, worn_puzzle }
 
 // A message gets two lines of the screen, less a column on each side.
 fn fits(message: Str, lines: Int = 2) -> Bool {
@@ -73,4 +74,49 @@ test "what's said at an open cover fits" {
       expect fits(opened(repair, gear))
     }
   }
+}
+
+test "Edda gives the model's turn and direction for every gear, and her sum is right" {
+  puzzle = puzzle_for(each(0..3), each(1..=job_count))
+  gears = puzzle.train.gears
+  speeds = model.speeds(puzzle.train)
+  turns = speeds.map(speed => model.full_turn / speed.abs())
+  var player = playing(puzzle)
+  for gear, speed in speeds {
+    screen = player.press("{letter(gear)}e").replace("\n", "")  // Each line begins with a space.
+    way = if speed > 0 { "forward" } else { "back" }
+    expect screen.contains("Edda: “{letter(gear)} ")
+    expect screen.contains(" {turns[gear]} steps. It turns clockwise as you crank {way}.”")
+    expect player.app.bench.known_turn(gear) == turns[gear]
+    if gears[gear].drive is :mesh(driver, _) {
+      teeth = gears[driver].teeth
+      expect screen.contains(
+        "with {letter(driver)}, which takes {turns[driver]} steps for its {teeth} teeth"
+      )
+      expect screen.contains(" {turns[driver]} ÷ {teeth} × {gears[gear].teeth} = ")
+    }
+  }
+}
+
+test "Edda and the diagnosis both name the direction in which a bent tooth is heard" {
+  var heard_going = Set<Direction>()
+  for seed in 0..12 {
+    puzzle = puzzle_for(seed, 4)
+    var repair = Repair.new(puzzle)
+    for direction in Direction.all {
+      for _ in 0..180 { _ = repair.crank(direction) }
+    }
+
+    way = repair.last_click?.direction else panic("it never clicked")
+    heard_going.add(way)
+    expect working(puzzle.train, puzzle.fault.candidate.gear).ends_with("as you crank {way.name}.”")
+    expect diagnosis(puzzle.train, puzzle.fault).ends_with(", going {way.name}.")
+  }
+
+  expect heard_going.size == 2
+}
+
+test "the diagnosis counts each mesh of a chipped gear" {
+  fault = Fault { candidate: Candidate { kind: :chipped, gear: 2 }, tooth: 0 }
+  expect diagnosis(sample_train(), fault) == "C was chipped: 2 clicks in each turn of 16 steps."
 }
