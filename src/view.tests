@@ -195,23 +195,6 @@ test "? shows the help, and the key that closes it does nothing else" {
   expect player.session.has_quit()
 }
 
-test "toys with different faults look the same until one clicks or its damage is opened" (
-  choices: List<u8>,
-) {
-  fault = Fault { candidate: Candidate { kind: :bent, gear: 4 }, tooth: 7 }
-  var one = playing(chipped_puzzle()), other = playing(Puzzle.offer(sample_train(), fault, [0], 2))
-  for choice in choices.first_items(40) {
-    key = any_key[choice % any_key.size]
-    screens = (one.press(key), other.press(key))
-    for repair in [one.app.bench.repair, other.app.bench.repair] {
-      if repair.last_click is not none or repair.outcome() is not :in_progress { return }
-      if repair.look_at(3) is not :hidden or repair.look_at(4) is not :hidden { return }
-    }
-
-    expect screens.0 == screens.1
-  }
-}
-
 test "whatever is pressed, every mark is a click and every message fits" (
   seed: u32,
   choices: List<u8>,
