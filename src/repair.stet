@@ -1,6 +1,8 @@
 // One toy on the bench: cranking it, opening its covers and replacing its gears.
 //
 // The puzzle is private, so the screen can learn of the fault only as the player does.
+part repair_rules
+
 import ./fault { Candidate, Direction, Fault, Kind }
 import ./puzzle { Puzzle }
 import ./repetition
@@ -63,19 +65,6 @@ pub spec fn Repair.was_silent_for(self, steps: Int, direction: Direction) -> Boo
 
 pub spec fn Repair.never_clicks(self, direction: Direction) -> Bool {
   every step: Int { not @would_click(step, direction) }
-}
-
-pub proof fn a_long_silence_lasts(repair: Repair, direction: Direction) {
-  require repair.was_silent_for(180, direction)
-
-  claim repair.never_clicks(direction)
-
-  first = if direction is :forward { repair.step - 179 } else { repair.step }
-  prove every step: Int { not repair.would_click(step, direction) } by {
-    if repair.would_click(step, direction) {
-      repetition.a_click_is_never_far(repair.puzzle, first, step, direction)
-    }
-  }
 }
 
 pub fn Repair.new(take puzzle: Puzzle) -> Repair {
@@ -215,52 +204,4 @@ pub fn Repair.revealed_fault(self) -> Fault? {
   claim if result is some(fault) { fault == @puzzle.fault }
 
   if @outcome() is :in_progress { none } else { @puzzle.fault }
-}
-
-// Cranking one way and then the other puts every gear back, even with a cover opened and a gear
-// replaced in between. Only the proof uses this.
-pub fn cranking_back_undoes(
-  take start: Repair,
-  out: Direction,
-  home: Direction,
-  gear: Size,
-) -> Bool {
-  require out != home, gear < start.gear_count()
-
-  claim result
-
-  var repair = start
-  before = repair.train().gears[gear].position(repair.step)
-  _ = repair.crank(out)
-  repair.open_cover(gear) catch _ {}
-  repair.replace_gear(gear) catch _ {}
-  _ = repair.crank(home)
-  repair.train().gears[gear].position(repair.step) == before
-}
-
-// A drummer who's been called mended never stumbles again. Only the proof uses this.
-pub fn stays_mended(edit repair: Repair, direction: Direction) -> Bool {
-  require repair.outcome() is :mended
-
-  claim result
-
-  spec damaged = repair.puzzle.fault.candidate.gear
-  prove repair.puzzle.damaged_tooth(damaged) is not none and repair.covers[damaged] is :replaced
-  not repair.crank(direction) and repair.outcome() is :mended
-}
-
-// A player who has worked out the fault can always mend the toy. Only the proof uses this.
-pub fn can_be_mended(puzzle: Puzzle) -> Bool {
-  claim succeeds and result
-
-  var repair = Repair.new(puzzle)
-  Candidate { kind, gear } = puzzle.fault.candidate
-  repair.open_cover(gear)
-  repair.replace_gear(gear)
-  if kind is :worn and puzzle.train.gears[gear].drive is :mesh(driver, _) {
-    repair.open_cover(driver)
-    repair.replace_gear(driver)
-  }
-
-  repair.outcome() is :mended
 }
