@@ -62,3 +62,55 @@ pub fn can_be_mended(puzzle: Puzzle) -> Bool {
 
   repair.outcome() is :mended
 }
+
+// Whether two jobs in progress differ only in what's under their closed covers.
+pub spec fn differ_only_under_covers(one: Repair, other: Repair) -> Bool {
+  one.outcome() is :in_progress
+    and other.outcome() is :in_progress
+    and one.puzzle.train == other.puzzle.train
+    and one.puzzle.covers_allowed == other.puzzle.covers_allowed
+    and one.covers == other.covers
+    and every gear, cover in one.covers {
+      cover is not :open or has_same_damage(one.puzzle, other.puzzle, gear)
+    }
+}
+
+spec fn has_same_damage(one: Puzzle, other: Puzzle, gear: Size) -> Bool {
+  one.damaged_tooth(gear) == other.damaged_tooth(gear)
+    and (one.damaged_tooth(gear) is none or one.fault.candidate.kind == other.fault.candidate.kind)
+}
+
+// These are the calls by which the screen learns of a toy, and none tells what's under a cover.
+pub proof fn answers_keep_the_secret(one: Repair, other: Repair, gear: Size) {
+  require differ_only_under_covers(one, other), gear < one.gear_count()
+
+  claim one.look_at(gear) == other.look_at(gear)
+  claim one.revealed_fault() == other.revealed_fault()
+  claim one.has_wasted_a_cover() == other.has_wasted_a_cover()
+  claim one.train() == other.train() and one.gear_count() == other.gear_count()
+  claim one.covers_left() == other.covers_left() and one.covers_allowed() == other.covers_allowed()
+}
+
+// Nor does a refusal.
+pub fn refusals_keep_the_secret(one: Repair, other: Repair, gear: Size) -> Bool {
+  proved require differ_only_under_covers(one, other), gear < one.gear_count()
+
+  claim result
+
+  refusal_to_open(one, gear) == refusal_to_open(other, gear)
+    and refusal_to_replace(one, gear) == refusal_to_replace(other, gear)
+}
+
+fn refusal_to_open(take repair: Repair, gear: Size) -> Refusal? {
+  require gear < repair.gear_count()
+
+  repair.open_cover(gear) catch refusal { return refusal }
+  none
+}
+
+fn refusal_to_replace(take repair: Repair, gear: Size) -> Refusal? {
+  require gear < repair.gear_count()
+
+  repair.replace_gear(gear) catch refusal { return refusal }
+  none
+}
