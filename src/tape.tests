@@ -1,0 +1,65 @@
+import ./app { App, Command }
+import ./fault { Direction }
+import ./repair { Repair }
+import ./samples { chipped_puzzle, job_count, puzzle_for }
+
+// Winds to the next click and marks it. Returns false if there's none in this direction.
+fn App.mark_next(edit self, direction: Direction) -> Bool {
+  @apply(:wind(direction))
+  while @bench.winding is not none { @tick() }
+  if @bench.is_stumbling { @apply(:mark) }
+  @bench.is_stumbling
+}
+
+test "the tape lines up the marks, their gaps, the rulers and the crank" {
+  var game = App.with_toy(Repair.new(chipped_puzzle()))
+  for direction in [Direction.back, :forward, :forward, :back] { expect game.mark_next(direction) }
+  for command in [Command.select(2), :ask_edda, :select(3), :ask_edda, :crank(:forward)] {
+    game.apply(command)
+  }
+
+  expect draw(game.bench).text().lines() == [
+    "gaps          24                  24",
+    "clicks  ───────────────◆───────────────────────►────────────── gap of 24",
+    "D turns ───────────────┴───────────────────────┴────────────── 1 turn",
+    "C turns ───────────────┴───────────────┴───────────────┴────── 1 1/2 turns",
+    "crank   ·    ·    ·    ·▲   ·    ·    ·    ·    ·    ·    ·    step 1",
+  ]
+}
+
+test "only a gap of whole turns is in bold" {
+  var game = App.with_toy(Repair.new(chipped_puzzle()))
+  expect game.mark_next(:forward) and game.mark_next(:forward)
+  for command in [Command.select(2), :ask_edda, :select(3), :ask_edda] { game.apply(command) }
+  bold = draw(game.bench).runs()[2..4].flat_map(row => row.filter(run => run.style.bold))
+  expect bold.map(run => run.text) == ["1 turn"]
+}
+
+test "at any scale, a mark is over the crank, and a damaged gear's turns line up with the clicks" {
+  puzzle = puzzle_for(each(0..4), each(1..=job_count))
+  damaged = puzzle.fault.candidate.gear
+  for direction in Direction.all {
+    var game = App.with_toy(Repair.new(puzzle)), clicks = List<Int>()
+    for command in [Command.select(damaged), :ask_edda] { game.apply(command) }
+    while clicks.size < 4 and game.mark_next(direction) { clicks.push(game.bench.repair.step) }
+    if clicks.is_empty() {
+      expect puzzle.fault.candidate.kind is :bent
+      continue
+    }
+
+    clicks.sort()
+    gaps = List.filled_by(3, at => clicks[at + 1] - clicks[at])
+    expect game.bench.message.ends_with("marks: {gaps[0]}, {gaps[1]}, {gaps[2]}.")
+
+    text = draw(game.bench).text()
+    rows = text.lines().map(line => line.pad_end(width).char_list())
+    gap = if direction is :forward { gaps[2] } else { gaps[0] }
+    expect text.lines()[0].words().has("{gap}") and text.lines()[1].ends_with("gap of {gap}")
+
+    crank = rows[4].find('▲') else panic("the crank is out of view")
+    symbol = if direction is :forward { '►' } else { '◄' }
+    expect rows[1][crank] == symbol
+    is_whole_turns = gap % puzzle.train.gears[damaged].turn() == 0
+    if is_whole_turns { expect rows[2][crank] == '┴' }
+  }
+}
