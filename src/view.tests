@@ -215,3 +215,12 @@ test "whatever is pressed, every mark is a click and every message fits" (
     expect not mark.going_back or fault.clicks(repair.train(), mark.step, :back)
   }
 }
+
+test "a drummer who's still broken doesn't march" {
+  var player = playing(bent_puzzle())
+  screen = player.press("Co")
+  for _ in 0..3 {
+    player.session.advance(marching_beat)
+    expect player.press("") == screen
+  }
+}

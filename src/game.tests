@@ -1,0 +1,146 @@
+// Plays generated games on the screen, beside a plain model of the rules.
+import ./app { App }
+import ./fault { Direction }
+import ./jobs
+import ./player { Player, left, right }
+import ./puzzle { Puzzle }
+import ./samples { job_count, puzzle_for }
+import ./words { letter }
+
+// `damage` picks one of the damaged gears, so that games are won as well as lost.
+type Target = gear(u8) | damage(u8)
+
+type Move = crank(Direction) | wind(Direction) | open(Target) | replace(Target) | idle(u8)
+type Moves = List<Move> where it.size <= 24
+
+// These change nothing in the toy.
+const idle_keys = [" ", "e", "7", "\x7f", "\t", "??"]
+
+type Model {
+  puzzle: Puzzle,
+  covers_allowed: Int,
+  step: Int = 0,
+  is_stumbling: Bool = false,
+  opened: Set<Size> = Set(),
+  replaced: Set<Size> = Set(),
+}
+
+fn Model.damaged(self) -> List<Size> {
+  candidate = @puzzle.fault.candidate
+  if candidate.kind is :worn and @puzzle.train.gears[candidate.gear].drive is :mesh(driver, _) {
+    return [candidate.gear, driver]
+  }
+
+  [candidate.gear]
+}
+
+fn Model.gear(self, target: Target) -> Size {
+  match target {
+    :gear(pick) => pick % @puzzle.train.gears.size
+    :damage(pick) => @damaged()[pick % @damaged().size]
+  }
+}
+
+fn Model.covers_left(self) -> Int { @covers_allowed - @opened.size }
+
+fn Model.is_won(self) -> Bool { @damaged().all(gear => @replaced.has(gear)) }
+
+fn Model.is_lost(self) -> Bool {
+  @covers_left() == 0 and @damaged().any(gear => not @opened.has(gear))
+}
+
+fn Model.is_over(self) -> Bool { @is_won() or @is_lost() }
+
+fn Model.crank(edit self, direction: Direction) {
+  @step += if direction is :forward { 1 } else { -1 }
+  @is_stumbling = @replaced.is_empty() and @puzzle.fault.clicks(@puzzle.train, @step, direction)
+}
+
+// Makes the move, and returns the keys for it.
+fn Model.play(edit self, move: Move) -> Text {
+  match move {
+    :crank(direction) => {
+      @crank(direction)
+      if direction is :forward { right } else { left }
+    }
+    :wind(direction) => {
+      for _ in 0..180 {
+        @crank(direction)
+        if @is_stumbling { break }
+      }
+
+      if direction is :forward { "f" } else { "b" }
+    }
+    :open(target) => {
+      gear = @gear(target)
+      may_open = not @is_over() and @covers_left() > 0 and not @puzzle.windows.has(gear)
+      if may_open { @opened.add(gear) }
+      "{letter(gear)}o"
+    }
+    :replace(target) => {
+      gear = @gear(target)
+      may_replace = not @is_over() and @opened.has(gear) and @damaged().has(gear)
+      if may_replace and not @replaced.has(gear) {
+        @replaced.add(gear)
+        @is_stumbling = false
+      }
+
+      "{letter(gear)}r"
+    }
+    :idle(pick) => idle_keys[pick % idle_keys.size] + if @is_over() { "" } else { "n" }
+  }
+}
+
+fn check_game(seed: u32, number: Int, moves: [Move]) {
+  job = jobs.job(number)
+  var player = Player.new(App.new(seed, number))
+  var model = Model { puzzle: puzzle_for(seed, number), covers_allowed: job.covers_allowed }
+  for move in moves {
+    (was_won, was_lost) = (model.is_won(), model.is_lost())
+    _ = player.press(model.play(move))
+    while player.app.bench.winding is not none { player.app.tick() }
+    screen = player.press("")
+    rows = screen.lines()
+
+    expect player.app.bench.repair.train() == model.puzzle.train
+    expect rows[19].ends_with(" step {model.step}")
+    expect screen.contains("CLICK!") == model.is_stumbling
+    if model.is_stumbling and move is :crank(direction) | :wind(direction) {
+      expect screen.contains("stumbles at step {model.step}, going {direction.name}.")
+    }
+
+    expect rows[0].ends_with("Covers to open: {model.covers_left()} of {job.covers_allowed}")
+    expect screen.contains(job.thanks) == model.is_won()
+    expect screen.contains("n next toy") == model.is_over()
+    expect rows[14].is_blank() == not model.is_over()
+    if not was_won { expect screen.contains("Rat-a-tat-tat!") == model.is_won() }
+    if not was_lost {
+      expect screen.contains("goes home stumbling") == model.is_lost()
+    }
+
+    // An X marks each damaged gear that's uncovered, and each that was missed.
+    crossed = model.damaged().filter(gear => {
+      not model.replaced.has(gear) and (model.opened.has(gear) or model.is_lost())
+    })
+
+    diagram = rows[3..14]
+      .map(row => row.char_list().first_items(47).map(char => "{char}").join(""))
+      .join("\n")
+    expect diagram.count("X") == crossed.size
+  }
+}
+
+test "the screen follows the rules, whatever is played" (seed: u32, moves: Moves) {
+  check_game(seed, 1 + seed % job_count, moves)
+}
+
+test "and when each job is won, lost or left half mended" {
+  (first, second) = (Target.damage(0), Target.damage(1))
+  listen = [Move.wind(:forward), :idle(5), :wind(:back)]
+  ending: List<Move> = each(
+    [:open(first), :replace(first), :wind(:back), :open(second), :replace(second)],
+    [:open(first), :open(second), :replace(second), :idle(0), :replace(first)],
+    List.filled_by(6, gear => Move.open(:gear(u8(gear)))),
+  )
+  check_game(each(0, 1), each(1..=job_count), listen + ending + listen)
+}
