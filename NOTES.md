@@ -6,15 +6,16 @@
 - **Does one new gear mend a worn pair?** Here it silences the click, but the job is done only when both gears are replaced.
 
 ## Rules that must always hold
-1. **The gears are where the arithmetic says.** Their positions follow from the tooth counts and the crank's step alone, and cranking back undoes cranking forward exactly.
+1. **The gears are where the arithmetic says.** Their positions follow from the tooth counts and the crank's step alone, and cranking back undoes cranking forward exactly. That's how they're drawn, and what Edda says of them.
 2. **Every click is real.** It comes from the fault that was fixed before I began, and nothing that I do moves that fault.
-3. **I never have to guess.** No other candidate on the diagram could make the rhythm that I hear, whichever of its teeth were damaged.
+3. **I never have to guess.** No other candidate on the diagram could make the rhythm that I hear, whichever of its teeth were damaged. Listening to any 360 steps, once each way, is enough.
 4. **The covers are few, but enough.** I can't open more than the job allows, and that's always enough to reach the damage.
 5. **I win by mending.** The drummer is mended when every damaged gear is replaced, and not before.
-6. **A closed cover keeps its secret** until the job is over.
+6. **A closed cover keeps its secret** until the job is over, in color as well as in text.
+7. **I can trust a silence.** A toy's rhythm repeats within 180 steps, so when winding gives up after that many, there's no click to hear in that direction.
 
 ## Other rules
-- A toy's rhythm repeats within 180 steps, so winding gives up after that many without a click. The crank has no end stop, and its step can be negative.
+- The crank has no end stop, and its step can be negative.
 - A click belongs to the step that the crank arrives at, so it falls on the same step in both directions.
 - The gears in windows are always sound, and the crank's gear always has a window.
 - Only a damaged gear whose cover is open can be replaced. A refused command costs nothing.

@@ -29,13 +29,22 @@ Gear A moves one tooth for each step. Gears in mesh (`><`) pass teeth at the sam
 Say that he clicks every 48 steps, both ways. No gear takes 48 steps for a turn, but two in mesh take 12 and 16. They both finish a turn every 48 steps, so those two are worn.
 
 ## What's proved
-- Each gear's turn and direction follow from its driver's and the tooth counts. A step forward moves it one place, and a step back undoes that.
-- A step of the crank clicks exactly when the toy's fault does, until a gear is replaced, and never after that. Cranking, opening and replacing never change the gears' tooth counts or the fault.
-- A puzzle's fault does click, and no other candidate clicks at the same steps in both directions, whichever teeth it's on and wherever they began. Each puzzle is checked before it's offered, and the proof shows that the check is enough.
-- You can't open more covers than the job allows, and opening and replacing just the damaged gears always mends the toy.
-- The toy is mended exactly when every damaged gear has been replaced.
+- **The gears.** Each gear's turn and direction follow from its driver's and the tooth counts. A step forward moves it one place, and a step back undoes that. No command moves a gear except cranking and winding.
+- **The clicks.** A step of the crank clicks exactly when the toy's fault does, until a gear is replaced, and never after that. At every click, each damaged tooth is in a mesh. Every mark in the notebook is a click that the fault makes. No command changes the tooth counts or the fault, and the toy stays on the bench until its job is over.
+- **The silences.** A puzzle's fault does click, and its rhythm repeats within 180 steps. Winding never runs past a click, and gives up only if there's none to hear in that direction, however far you crank.
+- **No guessing.** Listen to any 360 steps in a row, once each way, and no other candidate would have clicked at just the same ones, whichever teeth it's on and wherever they began.
+- **The covers.** A toy is made with as many covers as its job allows. You can't open more, and opening and replacing just the damaged gears always mends it.
+- **Winning.** A job begins in progress. The toy is mended exactly when every damaged gear has been replaced, and then it never stumbles. The job is lost exactly when no covers are left and some damage is still hidden.
+- **The secret.** While a job is in progress, what's under the closed covers makes no difference to what the rules report of each gear, to the covers left, or to why opening or replacing is refused. That the screen shows no more than that is only tested.
+
+The 180 steps, the 360 steps and there being enough covers rest on a check of each puzzle, made at run time before it's offered. What's proved is that the check is enough.
+
+The proofs stop at the game's state and commands. None is about a key, a word or anything that's drawn.
 
 ## What's only tested
 - That the code's idea of a click (where the meshes are, and which way a bent tooth catches) matches the diagram. It's compared with a separate model, and test/play_by_ear.py solves every job in the built program from the screen alone.
 - That making up toys at random soon finds one that passes the check.
-- The screen, the keys, the marks and the stars, and that the screen gives away nothing under a closed cover.
+- That the arrows, the close-up and Edda's answers give each gear's real turn and direction. They're compared with that model on every job.
+- That the screen gives away nothing under a closed cover. Whole frames, with their colors, are compared between toys that have the same diagram and different faults.
+- That the keys give the right commands, and the screen shows the real step, stumbles, covers left and verdict. Generated games are played beside a plain model of the rules.
+- That the tape draws marks, gaps and turns on the right steps, that each message fits at its longest, and the stars.
