@@ -57,7 +57,6 @@ proof fn told_apart(
   claim not sound_alike(train, fault, rival, head_start, begin)
 
   if sound_alike(train, fault, rival, head_start, begin) {
-    alike_at(train, fault, rival, head_start, begin, first)
     prove every distance in 1..=180 {
       can_be_apart(train, fault.candidate, distance)
         == can_be_apart(train, rival.candidate, distance)
@@ -65,24 +64,6 @@ proof fn told_apart(
       same_distance(train, fault, rival, head_start, begin, first, distance)
     }
   }
-}
-
-proof fn alike_at(
-  train: Train,
-  fault: Fault,
-  rival: Fault,
-  head_start: Int,
-  begin: Int,
-  step: Int,
-) {
-  require fault.is_on(train),
-    rival.is_on(train),
-    sound_alike(train, fault, rival, head_start, begin)
-  require begin <= step < begin + 360
-
-  claim fault.is_heard(train, step, :forward) == rival.is_heard(train, step + head_start, :forward)
-  claim fault.is_heard(train, step, :back) == rival.is_heard(train, step + head_start, :back)
-  claim fault.is_in_mesh(train, step) == rival.is_in_mesh(train, step + head_start)
 }
 
 proof fn same_distance(
@@ -108,16 +89,12 @@ proof fn same_distance(
 
     // The fault really makes this gap, so the rival makes it too, and its candidate allows it.
     early_gap_is_heard(train, fault, begin, first, distance)
-    alike_at(train, fault, rival, head_start, begin, start)
-    alike_at(train, fault, rival, head_start, begin, start + distance)
     heard_gap_is_possible(train, rival, start + head_start, distance)
   }
 
   if can_be_apart(train, rival.candidate, distance) {
     start = early_gap(train, rival, begin + head_start, first + head_start, distance) - head_start
     early_gap_is_heard(train, rival, begin + head_start, first + head_start, distance)
-    alike_at(train, fault, rival, head_start, begin, start)
-    alike_at(train, fault, rival, head_start, begin, start + distance)
 
     // The same argument, the other way round.
     heard_gap_is_possible(train, fault, start, distance)
@@ -192,6 +169,8 @@ proof fn early_gap_is_heard(train: Train, fault: Fault, begin: Int, click: Int, 
   if fault.candidate.kind is not :worn {
     some_start = start_of_gap(train, fault, click, distance)
     turn = train.gears[fault.candidate.gear].turn()
+
+    // Both ends of the gap move by the same number of whole turns.
     repetition.recurs_from(train, fault, some_start, turn, begin)
     repetition.recurs_from(train, fault, some_start + distance, turn, begin + distance)
   }

@@ -22,14 +22,4 @@ pub proof fn common_multiple(a: Int, b: Int, factor: Int) {
   claim multiple >= 1 and divides(a, multiple) and divides(b, multiple)
 
   prove multiple == a * (b / factor)
-  prove multiple == b * (a / factor)
-}
-
-// Adding a multiple of a multiple leaves the remainder as it was.
-pub proof fn adding_multiples(divisor: Int, n: Int, multiple: Int, times: Int) {
-  require divides(divisor, multiple)
-
-  claim divides(divisor, n + times * multiple) == divides(divisor, n)
-
-  prove times * multiple == times * (multiple / divisor) * divisor
 }

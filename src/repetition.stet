@@ -2,10 +2,9 @@
 //
 // The claims spell out the 180 steps that the player is promised, so a larger `max_cycle` fails.
 import ./fault { Direction, Fault }
-import ./multiples
 import ./puzzle { Puzzle }
 import ./rhythm { is_whole_turns }
-import ./train { Gear, Side, Train, opposite }
+import ./train { Train }
 
 // A puzzle's clicks repeat for ever, in both directions, after at most 180 steps.
 pub proof fn the_rhythm_repeats(puzzle: Puzzle, step: Int, direction: Direction) {
@@ -25,7 +24,6 @@ pub proof fn a_click_is_never_far(puzzle: Puzzle, from: Int, step: Int, directio
 
   cycle = rhythm.cycle(puzzle.train, puzzle.fault.candidate)
   recurs_from(puzzle.train, puzzle.fault, step, cycle, from)
-  prove puzzle.fault.is_heard(puzzle.train, next_from(step, cycle, from), direction)
 }
 
 // Returns the first step, from `from` on, that's a whole number of periods from `step`.
@@ -43,7 +41,6 @@ pub proof fn recurs_from(train: Train, fault: Fault, step: Int, period: Int, fro
   claim fault.is_in_mesh(train, next_from(step, period, from)) == fault.is_in_mesh(train, step)
 
   times = -(step - from).floor_div(period)
-  prove next_from(step, period, from) == step + times * period
   whole_turns_change_nothing(train, fault, step, period, times)
 }
 
@@ -57,29 +54,4 @@ pub proof fn whole_turns_change_nothing(
   require fault.is_on(train), is_whole_turns(train, fault.candidate, period)
 
   claim fault.is_in_mesh(train, step + times * period) == fault.is_in_mesh(train, step)
-
-  gear = train.gears[fault.candidate.gear]
-  if fault.candidate.kind is :worn and gear.drive is :mesh(driver, side) {
-    tooth_comes_round(gear, fault.tooth, side, step, period, times)
-    tooth_comes_round(train.gears[driver], fault.driver_tooth, opposite(side), step, period, times)
-  } else {
-    prove every side: Side {
-      gear.is_at(fault.tooth, side, step + times * period) == gear.is_at(fault.tooth, side, step)
-    } by {
-      tooth_comes_round(gear, fault.tooth, side, step, period, times)
-    }
-  }
-}
-
-proof fn tooth_comes_round(gear: Gear, tooth: Int, side: Side, step: Int, period: Int, times: Int) {
-  require multiples.divides(gear.turn(), period)
-
-  claim gear.is_at(tooth, side, step + times * period) == gear.is_at(tooth, side, step)
-
-  multiples.adding_multiples(
-    gear.turn(),
-    step - (tooth - gear.seat(side)) * gear.pace,
-    period,
-    times,
-  )
 }
