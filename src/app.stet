@@ -48,7 +48,7 @@ pub type Bench {
   claim every click: Click {
     if @notebook.has_marked(click) { @repair.is_real(click) }
   }
-  // A winding never runs past a click.
+  // The steps that a winding has counted were all silent.
   claim if @winding is some(winding) {
     winding.steps_taken < 180 and @repair.was_silent_for(winding.steps_taken, winding.direction)
   }
@@ -59,6 +59,7 @@ pub type App {
   earlier_stars: Size = 0,
   pub is_help_open: Bool = false,
 }
+  claim every method except [apply, tick, next_toy] { @bench.repair.step == old @bench.repair.step }
   // The toy stays on the bench until its job is over.
   claim every method {
     if old @bench.repair.outcome() is :in_progress { @bench.repair.is_same_toy(old @bench.repair) }
@@ -81,10 +82,16 @@ fn bring_toy(edit rng: Rng, number: JobNumber) -> Bench {
 
 pub fn App.stars(self) -> Size { @earlier_stars + @bench.stars() }
 
-pub fn App.apply(edit self, command: Command) { @bench.apply(command) }
+pub fn App.apply(edit self, command: Command) {
+  claim command is :crank(_) or @bench.repair.step == old @bench.repair.step
+
+  @bench.apply(command)
+}
 
 // A job that was lost is tried again, on another toy.
 pub fn App.next_toy(edit self) {
+  claim if old @bench.repair.outcome() is :in_progress { @bench.repair == old @bench.repair }
+
   number = match @bench.repair.outcome() {
     :in_progress => return
     :mended => @bench.number + 1
@@ -148,6 +155,11 @@ pub fn Bench.apply(edit self, command: Command) {
 fn Bench.tick(edit self) {
   claim @repair.step
     == old @repair.step + if old @winding is some(winding) { winding.direction.delta } else { 0 }
+
+  // It stops at a click, and shows it.
+  claim if old @winding is some(winding) and @repair.would_click(@repair.step, winding.direction) {
+    @winding is none and @is_stumbling
+  }
 
   // It gives up only if he'd never stumble, however far she cranked that way.
   claim if old @winding is some(winding) and @winding is none and not @is_stumbling {
