@@ -55,6 +55,23 @@ test "a small terminal gets a note, and can still quit" {
   expect player.session.has_quit()
 }
 
+test "q quits when the note says so, even if the help was open" {
+  var player = playing(chipped_puzzle())
+  _ = player.press("?")
+  player.session.resize((70, 24))
+  expect player.press("").contains("or press q")
+  _ = player.press("q")
+  expect player.session.has_quit()
+}
+
+test "a job can't be lost behind that note" {
+  var player = playing(bent_puzzle())
+  player.session.resize((70, 24))
+  expect player.press("Co").contains("This needs 80 × 24")
+  player.session.resize((80, 24))
+  expect player.press("").contains("Covers to open: 1 of 1")
+}
+
 test "winding stops at each click, and marks show the gap" {
   var player = playing(chipped_puzzle())
   expect player.press(" ").contains("You haven't heard a click yet")
