@@ -72,6 +72,33 @@ test "a job can't be lost behind that note" {
   expect player.press("").contains("Covers to open: 1 of 1")
 }
 
+fn Player.type_keys(edit self, choices: [u8]) {
+  for choice in choices.first_items(20) {
+    _ = @press(any_key[choice % any_key.size])
+    @session.advance(marching_beat)
+    _ = @press("")
+  }
+}
+
+test "the game waits, just as it was, until the terminal is large enough again" (
+  seed: u32,
+  seen: List<u8>,
+  unseen: List<u8>,
+) {
+  var player = Player.new(App.new(seed, 1 + seed % (jobs.regular_count + 1)))
+  player.type_keys(seen)
+  before = player.frame_after("").runs()
+
+  player.session.resize(each((79, 24), (80, 23)))
+  player.type_keys(unseen)
+  player.session.resize((80, 24))
+  expect player.frame_after("").runs() == before
+
+  player.session.resize((1, 1))
+  _ = player.press("q")
+  expect player.session.has_quit()
+}
+
 test "winding stops at each click, and marks show the gap" {
   var player = playing(chipped_puzzle())
   expect player.press(" ").contains("You haven't heard a click yet")
