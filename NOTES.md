@@ -22,4 +22,5 @@
 - A job is lost when no more covers may be opened and some damage is still hidden. The answer is then shown, and the same job is tried again on a new toy.
 - A mended toy earns one star, a second if no cover was opened on a sound gear, and a third if Edda did no sum for a hidden gear.
 - Only clicks can be marked. A pencilled figure runs from 1 to 999, and isn't checked.
+- In a terminal that's too small the game waits, and only quitting works.
 - Nothing is saved. `--job` takes 1 to 8, where 8 is the first walk-in.

@@ -18,8 +18,21 @@ const marching_beat = 80ms
 
 // This runs again after every key or timer, so it changes the state only inside a handler.
 pub fn show(edit app: App) {
-  ui.canvas((edit frame) => draw_centered(edit frame, app))
-  if app.is_help_open { close_help_at_any_key(edit app) } else { handle_bench(edit app) }
+  ui.with_size((columns, rows) => {
+    if columns < width or rows < height { return ask_for_room() }
+    ui.canvas((edit frame) => {
+      frame.put_frame((frame.columns - width) / 2, (frame.rows - height) / 2, draw_screen(app))
+    })
+
+    if app.is_help_open { close_help_at_any_key(edit app) } else { handle_bench(edit app) }
+  })
+}
+
+// The game waits while it can't be seen.
+fn ask_for_room() {
+  ui.label("This needs {width} × {height}.", style: styles.strong)
+  ui.label("Enlarge it, or press q.")
+  if ui.is_pressed(:char('q')) { ui.quit() }
 }
 
 // Ctrl-C and Ctrl-Z keep their usual jobs.
@@ -61,16 +74,6 @@ fn command_for(key: Key) -> Command? {
     :char(letter) if letter is 'A'..='Z' => :select(Int(letter) - Int('A'))
     else => none
   }
-}
-
-fn draw_centered(edit frame: Frame, app: App) {
-  if frame.columns < width or frame.rows < height {
-    frame.put(0, 0, "This needs {width} × {height}.", styles.strong)
-    frame.put(0, 1, "Enlarge it, or press q.", styles.plain)
-    return
-  }
-
-  frame.put_frame((frame.columns - width) / 2, (frame.rows - height) / 2, draw_screen(app))
 }
 
 fn draw_screen(app: App) -> Frame {
