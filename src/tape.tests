@@ -63,3 +63,23 @@ test "at any scale, a mark is over the crank, and a damaged gear's turns line up
     if is_whole_turns { expect rows[2][crank] == '┴' }
   }
 }
+
+// Returns a game with D chosen, its turn pencilled in, and two marks that are this many of its
+// clicks apart.
+fn game_with_gap(clicks: Int, figure: Int) -> App {
+  var game = App.with_toy(Repair.new(chipped_puzzle()))
+  for steps in [24, 24 * clicks] {
+    for _ in 0..steps { game.apply(:crank(:back)) }
+    game.apply(:mark)
+  }
+
+  game.apply(:select(3))
+  for digit in "{figure}".bytes { game.apply(:type_digit(Int(digit) - Int('0'))) }
+  game
+}
+
+test "a long gap's turns keep their word only if all of it fits" {
+  expect draw(game_with_gap(50, 109).bench).text().lines()[2].ends_with(" 11 1/109 turns")
+  expect draw(game_with_gap(54, 109).bench).text().lines()[2].ends_with(" 11 97/109 turns")
+  expect draw(game_with_gap(59, 109).bench).text().lines()[2].ends_with(" 12 108/109")
+}
