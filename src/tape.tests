@@ -1,5 +1,6 @@
 import ./app { App, Command }
 import ./fault { Direction }
+import ./notebook { Figure }
 import ./repair { Repair }
 import ./samples { chipped_puzzle, job_count, puzzle_for }
 
@@ -82,4 +83,30 @@ test "a long gap's turns keep their word only if all of it fits" {
   expect draw(game_with_gap(50, 109).bench).text().lines()[2].ends_with(" 11 1/109 turns")
   expect draw(game_with_gap(54, 109).bench).text().lines()[2].ends_with(" 11 97/109 turns")
   expect draw(game_with_gap(59, 109).bench).text().lines()[2].ends_with(" 12 108/109")
+}
+
+type Clicks = Int where 1 <= it <= 5000
+
+test "the notes are exact and whole, whatever the gap and figure" (clicks: Clicks, figure: Figure) {
+  gap = 24 * clicks
+  rows = draw(game_with_gap(clicks, figure).bench).text().lines()
+  expect rows[1].ends_with(" gap of {gap}") and rows[4].ends_with(" step {-24 - gap}")
+
+  // The note's whole number and fraction have to add up to the gap.
+  note = rows[2].char_list()[note_column..].map(char => "{char}").join("")
+  var steps = 0
+  for word in note.words() {
+    if word.cut('/') is (above, some(below)) {
+      share = (above.to_int() else panic("no numerator")) * figure
+      parts = below.to_int() else panic("no denominator")
+      expect share % parts == 0
+      steps += share / parts
+    } else if word.to_int() is some(whole) {
+      steps += whole * figure
+    } else {
+      expect word == if gap > figure { "turns" } else { "turn" }
+    }
+  }
+
+  expect steps == gap
 }
