@@ -114,10 +114,10 @@ fn draw_ruler(
   }
 
   if gap is some(measured) {
-    frame.put(note_column, row, words.turns(measured.size(), turn), Style {
-      ..style,
-      bold: measured.size() % turn == 0,
-    })
+    // The row's label says "turns" too, so a long note can do without the word.
+    note = words.turns(measured.size(), turn)
+    fitted = if note.size <= width - note_column { note[..] } else { note.cut_last(' ').0 }
+    frame.put(note_column, row, fitted, Style { ..style, bold: measured.size() % turn == 0 })
   }
 }
 

@@ -101,7 +101,7 @@ test "the notes are exact and whole, whatever the gap and figure" (clicks: Click
       parts = below.to_int() else panic("no denominator")
       expect share % parts == 0
       steps += share / parts
-    } else if word.to_int() is some(whole) {
+    } else if word.replace(",", "").to_int() is some(whole) {
       steps += whole * figure
     } else {
       expect word == if gap > figure { "turns" } else { "turn" }
