@@ -268,3 +268,17 @@ test "a drummer who's still broken doesn't march" {
     expect player.press("") == screen
   }
 }
+
+test "advice about one gear doesn't stay when another is chosen" {
+  var player = playing(chipped_puzzle())
+  expect player.press("Dr").contains("Press o to open it.")
+  expect not player.press(down).contains("Press o to open it.")
+  expect player.press("Do").contains("press r to replace D.")
+  expect not player.press(down).contains("press r to replace D.")
+}
+
+test "she isn't told to open a cover when she may open no more" {
+  var player = playing(chipped_puzzle(covers_allowed: 1))
+  screen = player.press("DoBr")
+  expect screen.contains("B is under its cover.") and not screen.contains("Press o")
+}
