@@ -2,8 +2,9 @@ import ./fault { Candidate, Fault }
 import ./jobs
 import ./player { Player, any_key, down, left, playing, right, up }
 import ./puzzle { Puzzle }
-import ./samples { bent_puzzle, chipped_puzzle, sample_train, worn_puzzle }
+import ./samples { bent_puzzle, chipped_puzzle, job_count, puzzle_for, worn_puzzle }
 import ./train { Train }
+import ./words { letter }
 
 // Presses f or b, and lets time pass until the crank stops.
 fn Player.wind(edit self, key: Str) -> Text {
@@ -85,7 +86,7 @@ test "the game waits, just as it was, until the terminal is large enough again" 
   seen: List<u8>,
   unseen: List<u8>,
 ) {
-  var player = Player.new(App.new(seed, 1 + seed % (jobs.regular_count + 1)))
+  var player = Player.new(App.new(seed, 1 + seed % job_count))
   player.type_keys(seen)
   before = player.frame_after("").runs()
 
@@ -281,4 +282,41 @@ test "she isn't told to open a cover when she may open no more" {
   var player = playing(chipped_puzzle(covers_allowed: 1))
   screen = player.press("DoBr")
   expect screen.contains("B is under its cover.") and not screen.contains("Press o")
+}
+
+type Pick = try_replacing(u8) | open_the_damage | open | other(u8)
+type Picks = List<Pick> where it.size <= 12
+
+// Returns the gear whose letter comes just before this text on the screen.
+fn gear_before(screen: Str, text: Str) -> Size? {
+  (before, some(_)) = screen.cut_text(text) else return none
+  Size(Int(try before.bytes.last()) - Int('A'))
+}
+
+test "doing as the screen advises does what it says, to the gear that it names" (
+  seed: u32,
+  picks: Picks,
+) {
+  puzzle = puzzle_for(seed, 1 + seed % job_count)
+  var player = playing(puzzle)
+  for pick in picks {
+    screen = player.press(match pick {
+      :try_replacing(gear) => "{letter(gear % puzzle.train.gears.size)}r"
+      :open_the_damage => "{letter(puzzle.fault.candidate.gear)}o"
+      :open => "o"
+      :other(key) => any_key[key % any_key.size]
+    })
+
+    var obedient = Player.new(player.app)
+    if screen.contains("Press o to open it.") {
+      gear = gear_before(screen, " is under its cover.") else panic("it names no gear")
+      _ = obedient.press("o")
+      expect obedient.app.bench.repair.look_at(gear) is not :hidden
+    }
+
+    if screen.cut_text("press r to replace ") is (_, some(name)) {
+      _ = obedient.press("r")
+      expect obedient.app.bench.repair.look_at(Int(name[0]) - Int('A')) is :replaced
+    }
+  }
 }
