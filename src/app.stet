@@ -33,6 +33,7 @@ pub type Bench {
   pub readonly selected: Size = 0,
   pub readonly is_stumbling: Bool = false,  // it clicked on the step that it last took
   pub readonly message: Text,
+  pub readonly advice: Text = "",  // follows the message, until the next command
   pub readonly has_asked_edda: Bool = false,
   pub readonly steps_marched: Size = 0,  // in celebration, with the crank at rest
   is_typing: Bool = false,               // the last command was a digit
@@ -110,6 +111,11 @@ pub fn Bench.new(number: JobNumber, take repair: Repair) -> Bench {
   Bench { number, repair, message: words.welcome(jobs.job(number)) }
 }
 
+// Returns all that the café is saying to her.
+pub fn Bench.remarks(self) -> Text {
+  if @advice.is_empty() { @message } else { "{@message}\n{@advice}" }
+}
+
 pub fn Bench.job(self) -> Job { jobs.job(@number) }
 
 // Returns the steps in a gear's turn as far as the player knows. She can count them if the gear
@@ -149,6 +155,11 @@ pub fn Bench.apply(edit self, command: Command) {
   }
 
   @is_typing = command is :type_digit(_)
+  @advice = if command is :open_cover | :replace_gear {
+    words.advice(@repair, @selected)
+  } else {
+    ""
+  }
 }
 
 // Takes the next step of a winding, which stops at a click, or once no click can be coming.

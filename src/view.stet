@@ -105,7 +105,7 @@ fn draw_bench(edit frame: Frame, bench: Bench) {
     drummer.draw(if bench.is_stumbling { :stumble } else { beat }),
   )
   frame.put_frame(1, 15, tape.draw(bench))
-  for at, line in tui.wrap([tui.Run { text: bench.message }], width - 2) {
+  for at, line in tui.wrap([tui.Run { text: bench.remarks() }], width - 2) {
     frame.put_row(1, 21 + at, line)
   }
 

@@ -248,7 +248,7 @@ test "whatever is pressed, every mark is a click and every message fits" (
   for choice in choices.first_items(40) {
     _ = player.press(any_key[choice % any_key.size])
     while player.app.bench.winding is not none { player.app.tick() }
-    expect tui.wrap([tui.Run { text: player.app.bench.message }], width - 2).size <= 2
+    expect tui.wrap([tui.Run { text: player.app.bench.remarks() }], width - 2).size <= 2
   }
 
   // Opening covers until the job ends reveals the fault.

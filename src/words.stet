@@ -78,7 +78,7 @@ pub fn refused(refusal: Refusal, gear: Size) -> Text {
     :job_is_over => "This job is over. Press n for another toy."
     :already_visible => "There's no cover over {letter(gear)}."
     :no_covers_left => "That was the last cover that you may open."
-    :still_covered => "{letter(gear)} is under its cover. Press o to open it."
+    :still_covered => "{letter(gear)} is under its cover."
     :not_damaged => "There's nothing wrong with {letter(gear)}."
   }
 }
@@ -90,11 +90,19 @@ pub fn opened(repair: Repair, gear: Size) -> Text {
   }
 
   match repair.look_at(gear) {
-    :damaged(:worn, _) => "{name} has a worn tooth, so a gear that it meshes with has one too.\n"
-      + "Crank to watch it come round, or press r to replace {name}."
-    :damaged(kind, _) => "There it is: {name} has a {kind.name} tooth.\n"
-      + "Crank to watch it come round, or press r to replace {name}."
+    :damaged(:worn, _) => "{name} has a worn tooth, so a gear that it meshes with has one too."
+    :damaged(kind, _) => "There it is: {name} has a {kind.name} tooth."
     else => "Every tooth on {name} is sound. Still, now you can count its turns."
+  }
+}
+
+// Says what o or r would do to the chosen gear, or nothing if both would be refused.
+pub fn advice(repair: Repair, gear: Size) -> Text {
+  if repair.outcome() is not :in_progress { return "" }
+  match repair.look_at(gear) {
+    :hidden if repair.covers_left() > 0 => "Press o to open it."
+    :damaged(_, _) => "Crank to watch it come round, or press r to replace {letter(gear)}."
+    else => ""
   }
 }
 

@@ -60,7 +60,7 @@ test "the set phrases fit" {
     expect fits(winding(direction)) and fits(no_click(direction, 180))
   }
 
-  for refusal in Refusal.all { expect fits(refused(refusal, 10)) }
+  for refusal in Refusal.all { expect fits(refused(refusal, 10), lines: 1) }
   for number in 1..=job_count { expect fits(welcome(jobs.job(number))) }
   expect fits(nothing_to_mark) and fits(no_need_to_pencil(10)) and fits(half_mended(10))
   expect fits(mended(each(false, true), each(false, true)))
@@ -71,7 +71,7 @@ test "what's said at an open cover fits" {
     for gear in 1..puzzle.train.gears.size {
       var repair = Repair.new(puzzle)
       repair.open_cover(gear)
-      expect fits(opened(repair, gear))
+      expect fits("{opened(repair, gear)}\n{advice(repair, gear)}".trim_end())
     }
   }
 }
