@@ -320,3 +320,16 @@ test "doing as the screen advises does what it says, to the gear that it names" 
     }
   }
 }
+
+test "the second worn gear doesn't send her looking for a third" {
+  var player = playing(worn_puzzle())
+  expect player.press("Bo")
+    .contains("B has a worn tooth, so a gear that it meshes with has one too.")
+  expect player.press(each("Co", "rCo")).contains("There it is: C has the other worn tooth.")
+}
+
+test "a drummer who's been silenced isn't said to go home stumbling" {
+  var player = playing(worn_puzzle())
+  expect player.press("BorAo").contains("he goes home only half mended.")
+  expect player.wind("f").contains("not one stumble")
+}
