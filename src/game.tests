@@ -96,7 +96,7 @@ fn check_game(seed: u32, number: Int, moves: [Move]) {
   var player = Player.new(App.new(seed, number))
   var model = Model { puzzle: puzzle_for(seed, number), covers_allowed: job.covers_allowed }
   for move in moves {
-    (was_won, was_lost) = (model.is_won(), model.is_lost())
+    (was_won, was_lost, covers_before) = (model.is_won(), model.is_lost(), model.covers_left())
     _ = player.press(model.play(move))
     while player.app.bench.winding is not none { player.app.tick() }
     screen = player.press("")
@@ -115,7 +115,18 @@ fn check_game(seed: u32, number: Int, moves: [Move]) {
     expect rows[14].is_blank() == not model.is_over()
     if not was_won { expect screen.contains("Rat-a-tat-tat!") == model.is_won() }
     if not was_lost {
-      expect screen.contains("goes home stumbling") == model.is_lost()
+      is_silenced = not model.replaced.is_empty()
+      expect screen.contains("goes home stumbling") == (model.is_lost() and not is_silenced)
+      expect screen.contains("goes home only half mended") == (model.is_lost() and is_silenced)
+    }
+
+    // At an open cover she's told whether the gear is damaged, and whether there's more to find.
+    if move is :open(target) and model.covers_left() < covers_before and not model.is_lost() {
+      is_damaged = model.damaged().has(model.gear(target))
+      is_all_found = model.damaged().all(gear => model.opened.has(gear))
+      expect screen.contains("is sound.") == not is_damaged
+      expect screen.contains("has one too.") == (is_damaged and not is_all_found)
+      expect screen.contains("There it is:") == (is_damaged and is_all_found)
     }
 
     // An X marks each damaged gear that's uncovered, and each that was missed.
@@ -141,6 +152,7 @@ test "and when each job is won, lost or left half mended" {
     [:open(first), :replace(first), :wind(:back), :open(second), :replace(second)],
     [:open(first), :open(second), :replace(second), :idle(0), :replace(first)],
     List.filled_by(6, gear => Move.open(:gear(u8(gear)))),
+    [:open(first), :replace(first), :open(:gear(1)), :open(:gear(2)), :open(:gear(3))],
   )
   check_game(each(0, 1), each(1..=job_count), listen + ending + listen)
 }
