@@ -85,14 +85,19 @@ pub fn refused(refusal: Refusal, gear: Size) -> Text {
 
 pub fn opened(repair: Repair, gear: Size) -> Text {
   name = letter(gear)
+  sights = List.filled_by(repair.gear_count(), each => repair.look_at(each))
   if repair.outcome() is :out_of_covers {
-    return "That was the last cover, and he goes home stumbling.\nPress n to try another like him."
+    state = if sights.has(:replaced) { "only half mended" } else { "stumbling" }
+    return "That was the last cover, and he goes home {state}.\nPress n to try another like him."
   }
 
-  match repair.look_at(gear) {
+  found = sights.count(sight => sight is :damaged(_, _) | :replaced)
+  match sights[gear] {
+    :damaged(:worn, _) if found == 2 => "There it is: {name} has the other worn tooth."
     :damaged(:worn, _) => "{name} has a worn tooth, so a gear that it meshes with has one too."
     :damaged(kind, _) => "There it is: {name} has a {kind.name} tooth."
-    else => "Every tooth on {name} is sound. Still, now you can count its turns."
+    :sound => "Every tooth on {name} is sound. Still, now you can count its turns."
+    :hidden | :replaced => panic("its cover has just been opened")
   }
 }
 
