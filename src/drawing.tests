@@ -59,23 +59,35 @@ fn angle_of(picture: Str, wanted: Char) -> F64? {
 // Each bit of a Braille character is a dot, in this column and row.
 const braille = [(0, 0), (0, 1), (0, 2), (1, 0), (1, 1), (1, 2), (0, 3), (1, 3)]
 
-// Returns three times the angle of a spoke, which is the same for all three of them.
-fn triple_spoke_angle(picture: Str) -> F64 {
+// Adds up the sine and the cosine of a multiple of each dot's angle, between two radii.
+fn harmonic(picture: Str, times: Int, inner: F64, outer: F64) -> (F64, F64) {
   var sine = 0.0, cosine = 0.0
   for row, line in picture.lines() {
     for column, char in line.char_list() {
       if char is not '\u{2800}'..='\u{28ff}' { continue }
       for bit, (dot_column, dot_row) in braille {
         (x, y) = (across(column, F64(dot_column) + 0.5), above(row, F64(dot_row) + 0.5))
-        is_between_hub_and_rim = 4.0 < (x * x + y * y).sqrt() < 10.0
-        if ((Int(char) >> bit) & 1) == 0 or not is_between_hub_and_rim { continue }
-        sine += (3.0 * x.atan2(y)).sin()
-        cosine += (3.0 * x.atan2(y)).cos()
+        is_in_ring = inner < (x * x + y * y).sqrt() < outer
+        if ((Int(char) >> bit) & 1) == 0 or not is_in_ring { continue }
+        sine += (F64(times) * x.atan2(y)).sin()
+        cosine += (F64(times) * x.atan2(y)).cos()
       }
     }
   }
 
+  (sine, cosine)
+}
+
+// Returns three times the angle of a spoke, which is the same for all three of them.
+fn triple_spoke_angle(picture: Str) -> F64 {
+  (sine, cosine) = harmonic(picture, 3, 4.0, 10.0)
   sine.atan2(cosine) / tau
+}
+
+// Returns how strongly the dots outside the rim repeat this many times in a turn.
+fn ripple(picture: Str, times: Int) -> F64 {
+  (sine, cosine) = harmonic(picture, times, 13.0, 16.5)
+  sine * sine + cosine * cosine
 }
 
 // The steps to look at: some near the start on both sides, and some past the slowest gear's turn.
@@ -160,4 +172,52 @@ test "the close-up names each gear in mesh, on its side" {
         == if is_in_mesh { some(true) } else { none }
     }
   }
+}
+
+test "the wheel in the close-up has the gear's number of teeth" (seed: u32, step: i8) {
+  puzzle = puzzle_for(seed, 1 + seed % job_count)
+  var bench = laid_bare(puzzle)
+  bench.crank_to(step)
+  for at, gear in puzzle.train.gears {
+    bench.apply(:select(at))
+    picture = close_up.draw(bench).text()
+    expect List.filled_by(40, times => ripple(picture, times + 1)).find_max_by(power => power)
+      == gear.teeth - 1
+  }
+}
+
+// Returns what's drawn between each box and the next one across or down, by their letters.
+fn links(picture: Str) -> Map<(Char, Char), Text> {
+  lines = picture.lines().map(line => line.pad_end(diagram.width + 12).char_list())
+  var found = Map<(Char, Char), Text>()
+  for row, line in lines {
+    for column, name in line {
+      if name is not 'A'..='K' { continue }
+      across = "{lines[row + 1][column + 8]}{lines[row + 1][column + 9]}"
+      if not across.is_blank() { found[(name, line[column + 12])] = across }
+      if row + 4 >= lines.size { continue }
+      down = "{lines[row + 3][column + 2]}{lines[row + 3][column + 3]}"
+      if not down.is_blank() { found[(name, lines[row + 4][column])] = down.trim() }
+    }
+  }
+
+  found
+}
+
+test "the diagram joins each gear to its driver by the right sign, and to no other" (seed: u32) {
+  puzzle = puzzle_for(seed, 1 + seed % job_count)
+  var expected = Map<(Char, Char), Text>()
+  for at, gear in puzzle.train.gears {
+    :mesh(driver, side) | :shaft(driver, side) = gear.drive else continue
+    ends = if side is :left | :top {
+      (letter(driver), letter(at))
+    } else {
+      (letter(at), letter(driver))
+    }
+
+    shaft = if side is :left | :right { "══" } else { "║" }
+    expected[ends] = if gear.drive is :mesh(_, _) { "><" } else { shaft }
+  }
+
+  expect links(diagram.draw(Bench.new(1, Repair.new(puzzle))).text()) == expected
 }
