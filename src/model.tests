@@ -97,3 +97,17 @@ test "the fault's candidate explains what's heard, and no other does" (seed: u32
 
   expect explanations == [(puzzle.fault.candidate.kind, puzzle.fault.candidate.gear)]
 }
+
+// Returns whether a bent tooth on another hidden gear would make the same rhythm, going the other
+// way.
+fn needs_the_direction(puzzle: Puzzle) -> Bool {
+  List.filled_by(puzzle.train.gears.size, gear => Size(gear)).any(gear => {
+    not puzzle.windows.has(gear)
+      and rhythms(puzzle.train, :bent, gear, :forward).has(heard(puzzle, :back))
+      and rhythms(puzzle.train, :bent, gear, :back).has(heard(puzzle, :forward))
+  })
+}
+
+test "job 4's look-alike is under a cover, and really has the same gaps" {
+  expect needs_the_direction(puzzle_for(each(0, 657), 4))
+}
