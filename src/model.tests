@@ -1,6 +1,7 @@
 // Checks the workshop's puzzles against a slow model, which knows only the diagram: the tooth
 // counts, and what meshes with what on which side. It follows angles, and not tooth numbers.
 import ./fault { Direction, Kind }
+import ./jobs
 import ./puzzle { Puzzle }
 import ./samples { job_count, puzzle_for }
 import ./train { Train }
@@ -110,4 +111,33 @@ fn needs_the_direction(puzzle: Puzzle) -> Bool {
 
 test "job 4's look-alike is under a cover, and really has the same gaps" {
   expect needs_the_direction(puzzle_for(each(0, 657), 4))
+}
+
+// Returns the different gaps in a rhythm.
+fn gap_sizes(distances: [Int]) -> Set<Int> {
+  Set.of(List.filled_by(max(distances.size - 1, 0), at => distances[at + 1] - distances[at]))
+}
+
+test "each job's toy has the rhythm that its owner and Edda speak of" (seed: u32) {
+  number = each(1..=job_count)
+  job = jobs.job(number)
+  puzzle = puzzle_for(seed, number)
+  (forward, back) = (heard(puzzle, :forward), heard(puzzle, :back))
+  gears = List.filled_by(puzzle.train.gears.size, gear => Size(gear))
+  damaged = gears.filter(gear => puzzle.damaged_tooth(gear) is not none)
+  turns = speeds(puzzle.train).map(speed => full_turn / speed.abs())
+  if job.is_deep {
+    expect damaged.all(gear => turns[gear] > puzzle.train.gears[gear].teeth)
+  }
+
+  match job.theme {
+    :even_beat => expect gap_sizes(forward) == Set.of([turns[damaged[0]]]) and back == forward
+    :limp => {
+      expect gap_sizes(forward).size == 2 and gap_sizes(back) == gap_sizes(forward)
+      expect gap_sizes(forward).keys().sum() == turns[damaged[0]]
+    }
+    :one_way => expect forward.is_empty() != back.is_empty() and needs_the_direction(puzzle)
+    :meeting => expect damaged.size == 2 and damaged.all(gear => forward[1] > turns[gear])
+    :anything => {}
+  }
 }
