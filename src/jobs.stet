@@ -4,7 +4,7 @@
 pub type Theme =
   | even_beat  // a chipped gear with one mesh
   | limp       // a chipped gear with several meshes, and uneven gaps
-  | one_way    // a bent tooth, where only the direction rules out some other gear
+  | one_way    // a bent tooth, where only the direction rules out some other hidden gear
   | meeting    // a worn pair that doesn't meet on every turn of either gear
   | anything
 

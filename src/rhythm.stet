@@ -82,8 +82,8 @@ pub spec fn has_telling_distance(train: Train, candidate: Candidate, rival: Cand
 }
 
 // Returns whether the distances between clicks tell `rival` from `candidate` within one cycle of
-// `candidate`.
-pub fn spacing_differs(train: Train, candidate: Candidate, rival: Candidate) -> Bool {
+// `candidate`. If they don't, the two rhythms may still differ.
+fn spacing_differs(train: Train, candidate: Candidate, rival: Candidate) -> Bool {
   require candidate.is_on(train), rival.is_on(train)
 
   claim if result { has_telling_distance(train, candidate, rival) }

@@ -97,7 +97,7 @@ fn suits(train: Train, candidate: Candidate, job: Job) -> Bool {
   match job.theme {
     :even_beat => candidate.kind is :chipped and meshes.size == 1
     :limp => candidate.kind is :chipped and meshes.size == 2 and meshes[1] != opposite(meshes[0])
-    :one_way => candidate.kind is :bent and has_twin(train, candidate)
+    :one_way => candidate.kind is :bent
     :meeting => candidate.kind is :worn
       and gear.drive is :mesh(driver, _)
       and rhythm.cycle(train, candidate) > max(gear.turn(), train.gears[driver].turn())
@@ -105,12 +105,20 @@ fn suits(train: Train, candidate: Candidate, job: Job) -> Bool {
   }
 }
 
-// Returns whether a bent tooth on some other gear would click with the same gaps.
-fn has_twin(train: Train, candidate: Candidate) -> Bool {
-  candidates(train).any(rival => {
-    rival.kind is :bent
-      and rival != candidate
-      and not rhythm.spacing_differs(train, candidate, rival)
+// Returns the gaps between the clicks of one damaged tooth. A gear has only four sides, so these
+// settle its whole rhythm.
+fn gaps(train: Train, gear: Size) -> Set<Int> {
+  sides = Side.all.filter(side => train.has_mesh(gear, side)).map(side => Int(side))
+  Set.of(List.filled_by(sides.size, at => {
+    next = if at + 1 < sides.size { sides[at + 1] } else { sides[0] + 4 }
+    (next - sides[at]) * train.gears[gear].turn() / 4
+  }))
+}
+
+// Returns whether a tooth on another hidden gear would click with the same gaps.
+fn has_hidden_twin(train: Train, gear: Size, windows: [Size]) -> Bool {
+  List.filled_by(train.gears.size, other => Size(other)).any(other => {
+    other != gear and not windows.has(other) and gaps(train, other) == gaps(train, gear)
   })
 }
 
@@ -121,6 +129,10 @@ fn attempt(edit rng: Rng, job: Job) -> Puzzle {
   fault = candidate.engaged_at(train, step) else fail Reject {}
   others = List.filled_by(train.gears.size - 1, gear => Size(gear + 1))
   windows = [0] + rng.sample(others, job.window_count - 1)
+  if job.theme is :one_way and not has_hidden_twin(train, candidate.gear, windows) {
+    fail Reject {}
+  }
+
   Puzzle.offer(train, fault, windows, job.covers_allowed)
 }
 
