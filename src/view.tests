@@ -1,10 +1,12 @@
-import ./fault { Candidate, Fault }
+import random
+import ./fault { Candidate, Direction }
 import ./jobs
 import ./player { Player, any_key, down, left, playing, right, up }
 import ./puzzle { Puzzle }
 import ./samples { bent_puzzle, chipped_puzzle, job_count, puzzle_for, worn_puzzle }
 import ./train { Train }
 import ./words { letter }
+import ./workshop
 
 // Presses f or b, and lets time pass until the crank stops.
 fn Player.wind(edit self, key: Str) -> Text {
@@ -332,4 +334,38 @@ test "a drummer who's been silenced isn't said to go home stumbling" {
   var player = playing(worn_puzzle())
   expect player.press("BorAo").contains("he goes home only half mended.")
   expect player.wind("f").contains("not one stumble")
+}
+
+test "the stars add up over a day of jobs won and lost" (seed: u32, plans: [(Bool, Bool); 9]) {
+  // The toys come from one stream of numbers, so the test can make the same ones.
+  var player = Player.new(App.new(seed, 1)), rng = random.new(seed), number = 1, total = 0
+  for (loses, asks_edda) in plans {
+    puzzle = workshop.make_puzzle(edit rng, jobs.job(number))
+    gears = List.filled_by(puzzle.train.gears.size, gear => Size(gear))
+    damaged = gears.filter(gear => puzzle.damaged_tooth(gear) is not none)
+    sound = gears.filter(gear => not damaged.has(gear))
+    if asks_edda { _ = player.press("{letter(damaged[0])}e") }
+    for gear in if loses { sound } else { damaged } { _ = player.press("{letter(gear)}or") }
+
+    if not loses {
+      total += if asks_edda { 2 } else { 3 }
+    }
+
+    expect player.press("").contains("Job {number}    ★ {total} ")
+    if not loses { number += 1 }
+    expect player.press("n").contains("Job {number}    ★ {total} ")
+  }
+}
+
+test "he stumbles on the screen at the fault's clicks, and at no other step" {
+  puzzle = each(chipped_puzzle(), bent_puzzle(), worn_puzzle())
+  var player = playing(puzzle), step = 0
+  for end in [200, -200, 0] {
+    (direction, key) = if end > step { (Direction.forward, right) } else { (Direction.back, left) }
+    while step != end {
+      step += direction.delta
+      clicks = puzzle.fault.clicks(puzzle.train, step, direction)
+      expect player.press(key).contains("CLICK!") == clicks
+    }
+  }
 }
