@@ -53,6 +53,19 @@ pub fn Fault.is_on(self, train: Train) -> Bool {
   }
 }
 
+// The proof of fairness covers the rivals that `is_on` allows, and that's any tooth of any gear,
+// and any two teeth across a mesh.
+pub proof fn every_tooth_is_a_suspect(train: Train, gear: Size, tooth: Size, driver_tooth: Size) {
+  require gear < train.gears.size, tooth < train.gears[gear].teeth
+
+  claim Fault { candidate: Candidate { kind: :chipped, gear }, tooth }.is_on(train)
+  claim Fault { candidate: Candidate { kind: :bent, gear }, tooth }.is_on(train)
+  claim if train.gears[gear].drive is :mesh(driver, _)
+      and driver_tooth < train.gears[driver].teeth {
+    Fault { candidate: Candidate { kind: :worn, gear }, tooth, driver_tooth }.is_on(train)
+  }
+}
+
 // Returns the damaged tooth of a gear, or none if the gear is sound.
 pub fn Fault.damaged_tooth(self, train: Train, gear: Size) -> Size? {
   require @is_on(train)
@@ -128,6 +141,10 @@ pub proof fn a_click_comes_from_the_damage(train: Train, fault: Fault, step: Int
 // its gear is.
 pub fn Candidate.engaged_at(self, train: Train, step: Int) -> Fault? {
   require @is_on(train)
+
+  claim if result is some(fault) {
+    fault.candidate == self and fault.is_on(train) and fault.is_in_mesh(train, step)
+  }
 
   gear = train.gears[@gear]
   if @kind is :worn and gear.drive is :mesh(driver, side) {

@@ -16,6 +16,15 @@ pub proof fn the_rhythm_repeats(puzzle: Puzzle, step: Int, direction: Direction)
   whole_turns_change_nothing(puzzle.train, puzzle.fault, step, cycle, 1)
 }
 
+// Every puzzle can be heard going at least one way, and both ways unless its tooth is bent.
+pub proof fn a_puzzle_can_be_heard(puzzle: Puzzle) {
+  claim any step in 0..180 {
+    forward = puzzle.fault.is_heard(puzzle.train, step, :forward)
+    back = puzzle.fault.is_heard(puzzle.train, step, :back)
+    if puzzle.fault.candidate.kind is :bent { forward != back } else { forward and back }
+  }
+}
+
 // If a puzzle ever clicks going one way, it does so within 180 steps of wherever the crank is.
 pub proof fn a_click_is_never_far(puzzle: Puzzle, from: Int, step: Int, direction: Direction) {
   require puzzle.fault.is_heard(puzzle.train, step, direction)
