@@ -42,6 +42,11 @@ pub type Bench {
   claim every method { @repair.is_same_toy(old @repair) }
   // Only the crank moves the gears.
   claim every method except [apply, tick, crank] { @repair.step == old @repair.step }
+  // Only opening and replacing touch a cover or a gear.
+  claim every method except [apply, open_cover, replace_gear] {
+    @repair.has_same_covers(old @repair)
+  }
+  claim @selected < @repair.gear_count()
   // Every stumble that's shown, and every mark on the tape, is a click that the fault makes.
   claim if @is_stumbling {
     @repair.last_click is some(click) and click.step == @repair.step
@@ -54,6 +59,42 @@ pub type Bench {
     winding.steps_taken < 180 and @repair.was_silent_for(winding.steps_taken, winding.direction)
   }
 
+// All that a command does to the crank, the covers and the gears.
+spec fn has_obeyed(before: Bench, command: Command, after: Bench) -> Bool {
+  has_cranked = if command is :crank(direction) {
+    has_stepped(before, direction, after)
+  } else {
+    after.repair.step == before.repair.step
+  }
+
+  has_worked = match command {
+    :open_cover => after.repair.is_after_opening(before.repair, before.selected)
+    :replace_gear => after.repair.is_after_replacing(before.repair, before.selected)
+    else => after.repair.has_same_covers(before.repair)
+  }
+
+  winding = if command is :wind(direction) { some(Winding { direction }) } else { none }
+  has_cranked and has_worked and after.winding == winding
+}
+
+// The crank has gone one step, and he stumbles just if the toy clicks there.
+spec fn has_stepped(before: Bench, direction: Direction, after: Bench) -> Bool {
+  after.repair.step == before.repair.step + direction.delta
+    and after.is_stumbling == after.repair.would_click(after.repair.step, direction)
+}
+
+// A winding takes one step and counts it. It stops at a click, and otherwise only if he'd never
+// stumble, however far she cranked that way.
+spec fn has_wound(before: Bench, after: Bench) -> Bool {
+  Winding { direction, steps_taken } = before.winding else return after == before
+  has_stepped(before, direction, after)
+    and if after.winding is some(winding) {
+      not after.is_stumbling and winding == Winding { direction, steps_taken: steps_taken + 1 }
+    } else {
+      after.is_stumbling or after.repair.never_clicks(direction)
+    }
+}
+
 pub type App {
   rng: Rng,
   pub readonly bench: Bench,
@@ -61,6 +102,7 @@ pub type App {
   pub is_help_open: Bool = false,
 }
   claim every method except [apply, tick, next_toy] { @bench.repair.step == old @bench.repair.step }
+  claim every method except [apply, next_toy] { @bench.repair.has_same_covers(old @bench.repair) }
   // The toy stays on the bench until its job is over.
   claim every method {
     if old @bench.repair.outcome() is :in_progress { @bench.repair.is_same_toy(old @bench.repair) }
@@ -84,7 +126,7 @@ fn bring_toy(edit rng: Rng, number: JobNumber) -> Bench {
 pub fn App.stars(self) -> Size { @earlier_stars + @bench.stars() }
 
 pub fn App.apply(edit self, command: Command) {
-  claim command is :crank(_) or @bench.repair.step == old @bench.repair.step
+  claim has_obeyed(old @bench, command, @bench)
 
   @bench.apply(command)
 }
@@ -103,7 +145,11 @@ pub fn App.next_toy(edit self) {
   @bench = bring_toy(edit @rng, number)
 }
 
-pub fn App.tick(edit self) { @bench.tick() }
+pub fn App.tick(edit self) {
+  claim has_wound(old @bench, @bench)
+
+  @bench.tick()
+}
 
 pub fn App.march(edit self) { @bench.steps_marched += 1 }
 
@@ -132,8 +178,7 @@ pub fn Bench.stars(self) -> Size {
 }
 
 pub fn Bench.apply(edit self, command: Command) {
-  claim @repair.step
-    == old @repair.step + if command is :crank(direction) { direction.delta } else { 0 }
+  claim has_obeyed(old self, command, self)
 
   count = @repair.gear_count()
   if @winding is not none { (@winding, @message) = (none, "") }
@@ -164,18 +209,7 @@ pub fn Bench.apply(edit self, command: Command) {
 
 // Takes the next step of a winding, which stops at a click, or once no click can be coming.
 fn Bench.tick(edit self) {
-  claim @repair.step
-    == old @repair.step + if old @winding is some(winding) { winding.direction.delta } else { 0 }
-
-  // It stops at a click, and shows it.
-  claim if old @winding is some(winding) and @repair.would_click(@repair.step, winding.direction) {
-    @winding is none and @is_stumbling
-  }
-
-  // It gives up only if he'd never stumble, however far she cranked that way.
-  claim if old @winding is some(winding) and @winding is none and not @is_stumbling {
-    @repair.never_clicks(winding.direction)
-  }
+  claim has_wound(old self, self)
 
   Winding { direction, steps_taken } = @winding else return
   @winding = none

@@ -47,6 +47,36 @@ fn opened_count(covers: [Cover]) -> Int { covers.count(cover => cover is :open |
 
 pub spec fn Repair.is_same_toy(self, other: Repair) -> Bool { @puzzle == other.puzzle }
 
+pub spec fn Repair.has_same_covers(self, other: Repair) -> Bool { @covers == other.covers }
+
+// Whether this is `before` with one cover opened, if the rules allowed that, and nothing else.
+pub spec fn Repair.is_after_opening(self, before: Repair, gear: Size) -> Bool {
+  require gear < before.gear_count()
+
+  if before.look_at(gear) is :hidden and before.covers_left() > 0 {
+    @has_changed_in_play(before, gear, :open)
+  } else {
+    @covers == before.covers
+  }
+}
+
+// The same for replacing a gear.
+pub spec fn Repair.is_after_replacing(self, before: Repair, gear: Size) -> Bool {
+  require gear < before.gear_count()
+
+  if before.look_at(gear) is :damaged(_, _) {
+    @has_changed_in_play(before, gear, :replaced)
+  } else {
+    @covers == before.covers
+  }
+}
+
+spec fn Repair.has_changed_in_play(self, before: Repair, gear: Size, cover: Cover) -> Bool {
+  @covers.size == before.covers.size and every at, was in before.covers {
+    @covers[at] == if at == gear and before.outcome() is :in_progress { cover } else { was }
+  }
+}
+
 // Whether the toy's fault makes this click.
 pub spec fn Repair.is_real(self, click: Click) -> Bool {
   @puzzle.fault.is_heard(@puzzle.train, click.step, click.direction)
