@@ -109,6 +109,8 @@ pub type App {
   }
 
 pub fn App.new(seed: u32, number: JobNumber) -> App {
+  claim is_new_job(result.bench, number) and result.stars() == 0
+
   var rng = random.new(seed)
   bench = bring_toy(edit rng, number)
   App { rng, bench }
@@ -119,7 +121,17 @@ pub fn App.with_toy(take repair: Repair) -> App {
   App { rng: random.new(0), bench: Bench.new(1, repair) }
 }
 
+// The job is just beginning, with all of the covers that it allows.
+spec fn is_new_job(bench: Bench, number: JobNumber) -> Bool {
+  bench.number == number
+    and bench.repair.outcome() is :in_progress
+    and bench.repair.covers_left() == jobs.job(number).covers_allowed
+    and bench.notebook.marks.is_empty()
+}
+
 fn bring_toy(edit rng: Rng, number: JobNumber) -> Bench {
+  claim is_new_job(result, number)
+
   Bench.new(number, Repair.new(workshop.make_puzzle(edit rng, jobs.job(number))))
 }
 
@@ -133,7 +145,13 @@ pub fn App.apply(edit self, command: Command) {
 
 // A job that was lost is tried again, on another toy.
 pub fn App.next_toy(edit self) {
-  claim if old @bench.repair.outcome() is :in_progress { @bench.repair == old @bench.repair }
+  claim match old @bench.repair.outcome() {
+    :in_progress => @bench == old @bench
+    :mended => is_new_job(@bench, old @bench.number + 1)
+    :out_of_covers => is_new_job(@bench, old @bench.number)
+  }
+
+  claim @stars() == old @stars()
 
   number = match @bench.repair.outcome() {
     :in_progress => return

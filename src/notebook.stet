@@ -15,6 +15,10 @@ pub type Figure = Int where 1 <= it <= 999
 pub type Notebook { pub readonly marks: List<Mark> = [], figures: Map<Size, Figure> = Map() }
   // The tape would draw a mark that has neither direction as a click going back.
   claim every mark in @marks { mark.going_forward or mark.going_back }
+  // The marks are in order, with one for each step, so each gap is between neighbors.
+  claim every at in 0..@marks.size {
+    every later in at + 1..@marks.size { @marks[at].step < @marks[later].step }
+  }
 
 pub fn Notebook.new() -> Notebook { Notebook {} }
 
@@ -26,7 +30,6 @@ pub spec fn Notebook.has_marked(self, click: Click) -> Bool {
   any mark in @marks { mark.records(click) }
 }
 
-// Keeps the marks in order of their steps, with one for each step.
 pub fn Notebook.mark(edit self, click: Click) {
   claim every other: Click {
     @has_marked(other) == (other == click or (old self).has_marked(other))
@@ -42,6 +45,14 @@ pub fn Notebook.mark(edit self, click: Click) {
 
 // Returns the gap that the crank is in or has just finished, or else the nearest one.
 pub fn Notebook.gap_at(self, step: Int) -> Gap? {
+  claim (result is none) == (@marks.size < 2)
+  claim if result is some(gap) {
+    gap.from < gap.to
+      and @marks.any(mark => mark.step == gap.from)
+      and @marks.any(mark => mark.step == gap.to)
+      and not @marks.any(mark => gap.from < mark.step < gap.to)
+  }
+
   if @marks.size < 2 { return none }
   at = @marks.partition_point(mark => mark.step < step).clamp(1, @marks.size - 1)
   Gap { from: @marks[at - 1].step, to: @marks[at].step }
