@@ -30,11 +30,11 @@ Say that he clicks every 48 steps, both ways. No gear takes 48 steps for a turn,
 
 ## What's proved
 - **The gears.** Each gear's turn and direction follow from its driver's and the tooth counts. A step forward moves it one place, and a step back undoes that. No command moves a gear except cranking and winding.
-- **The clicks.** A step of the crank clicks exactly when the toy's fault does, until a gear is replaced, and never after that. At every click, each damaged tooth is in a mesh. Every mark in the notebook is a click that the fault makes. No command changes the tooth counts or the fault, and the toy stays on the bench until its job is over.
-- **The silences.** A puzzle's fault does click, and its rhythm repeats within 180 steps. Winding never runs past a click, and gives up only if there's none to hear in that direction, however far you crank.
-- **No guessing.** Listen to any 360 steps in a row, once each way, and no other candidate would have clicked at just the same ones, whichever teeth it's on and wherever they began.
-- **The covers.** A toy is made with as many covers as its job allows. You can't open more, and opening and replacing just the damaged gears always mends it.
-- **Winning.** A job begins in progress. The toy is mended exactly when every damaged gear has been replaced, and then it never stumbles. The job is lost exactly when no covers are left and some damage is still hidden.
+- **The clicks.** A step of the crank clicks exactly when the toy's fault does, until a gear is replaced, and never after that. At every click, each damaged tooth is in a mesh. Every mark in the notebook is a click that the fault makes, and the gap that's measured is between two neighboring marks. No command changes the tooth counts or the fault, and the toy stays on the bench until its job is over.
+- **The silences.** A puzzle's fault does click, both ways unless it's a bent tooth, and its rhythm repeats within 180 steps. Winding never runs past a click, and gives up only if there's none to hear in that direction, however far you crank.
+- **No guessing.** Listen to any 360 steps in a row, once each way, and no other candidate would have clicked at just the same ones, whichever teeth it's on and wherever they began. That holds only until a gear is replaced, since one new gear silences a worn pair.
+- **The covers.** A job begins with as many covers as it allows. You can't open more, and opening and replacing just the damaged gears always mends it. Opening and replacing act on the chosen gear alone, and no other command touches a cover.
+- **Winning.** A job begins in progress. The toy is mended exactly when every damaged gear has been replaced, and then it never stumbles. The job is lost exactly when no covers are left and some damage is still hidden. A won job leads to the next and a lost one is tried again, and the total of stars carries over.
 - **The secret.** While a job is in progress, what's under the closed covers makes no difference to what the rules report of each gear, to the covers left, or to why opening or replacing is refused. That the screen shows no more than that is only tested.
 
 The 180 steps, the 360 steps and there being enough covers rest on a check of each puzzle, made at run time before it's offered. What's proved is that the check is enough.
@@ -43,8 +43,9 @@ The proofs stop at the game's state and commands. None is about a key, a word or
 
 ## What's only tested
 - That the code's idea of a click (where the meshes are, and which way a bent tooth catches) matches the diagram. It's compared with a separate model, and test/play_by_ear.py solves every job in the built program from the screen alone.
-- That making up toys at random soon finds one that passes the check.
-- That the arrows, the close-up and Edda's answers give each gear's real turn and direction. They're compared with that model on every job.
+- That making up toys at random soon finds one that passes the check, and that it has the kind of rhythm that its job's story tells.
+- That the arrows, the close-up and Edda's answers give each gear's real turn and direction. They're compared with that model on every job. The diagram's links and the close-up's teeth are read back from the picture.
 - That the screen gives away nothing under a closed cover. Whole frames, with their colors, are compared between toys that have the same diagram and different faults.
-- That the keys give the right commands, and the screen shows the real step, stumbles, covers left and verdict. Generated games are played beside a plain model of the rules.
-- That the tape draws marks, gaps and turns on the right steps, that each message fits at its longest, and the stars.
+- That the keys give the right commands, and the screen shows the real step, stumbles, covers left, findings and verdict. Generated games are played beside a plain model of the rules.
+- That following the advice on o and r does what it says, and that the game waits while the terminal is too small.
+- That the tape draws marks, gaps and turns on the right steps, that its notes are exact, that each message fits at its longest, and how many stars a job earns.
