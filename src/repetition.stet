@@ -49,6 +49,7 @@ pub proof fn recurs_from(train: Train, fault: Fault, step: Int, period: Int, fro
 
   claim fault.is_in_mesh(train, next_from(step, period, from)) == fault.is_in_mesh(train, step)
 
+  // The two steps are this many periods apart.
   times = -(step - from).floor_div(period)
   whole_turns_change_nothing(train, fault, step, period, times)
 }
