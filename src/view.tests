@@ -369,3 +369,9 @@ test "he stumbles on the screen at the fault's clicks, and at no other step" {
     }
   }
 }
+
+test "r on the first worn gear doesn't take away the click that leads to the second" {
+  var player = Player.new(App.new(3, 7))
+  expect player.wind("Dorf").contains("stumbles at step 104,")
+  expect player.wind("f").contains("stumbles at step 248,")
+}
