@@ -3,6 +3,7 @@
 // The puzzle is private, so the screen can learn of the fault only as the player does.
 part repair_rules
 
+import ./fairness
 import ./fault { Candidate, Direction, Fault, Kind }
 import ./puzzle { Puzzle }
 import ./repetition
@@ -39,6 +40,10 @@ pub type Repair {
   }
   // Nothing that the player does changes the toy or its fault.
   claim every method { @puzzle == old @puzzle }
+  // While any damage is under a cover, he clicks exactly as he did when he came in.
+  claim every gear in 0..@covers.size {
+    if @hides_damage_on(gear) { @clicks_as_its_fault_does() }
+  }
   // Only the crank moves the gears, or makes a click.
   claim every method except [crank] { @step == old @step and @last_click == old @last_click }
   claim if @last_click is some(click) { @is_real(click) }
@@ -85,6 +90,18 @@ pub spec fn Repair.is_real(self, click: Click) -> Bool {
 // Whether the toy, as it is now, clicks when the crank arrives at this step.
 pub spec fn Repair.would_click(self, step: Int, direction: Direction) -> Bool {
   not @covers.has(:replaced) and @puzzle.fault.is_heard(@puzzle.train, step, direction)
+}
+
+spec fn Repair.clicks_as_its_fault_does(self) -> Bool {
+  every step: Int {
+    every direction: Direction {
+      @would_click(step, direction) == @is_real(Click { step, direction })
+    }
+  }
+}
+
+spec fn Repair.hides_damage_on(self, gear: Size) -> Bool {
+  gear < @covers.size and @covers[gear] is :closed and @puzzle.damaged_tooth(gear) is not none
 }
 
 // Whether the steps that led up to this one, going this way, were all silent.

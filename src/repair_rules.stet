@@ -15,6 +15,28 @@ pub proof fn a_long_silence_lasts(repair: Repair, direction: Direction) {
   }
 }
 
+// She never has to guess. Whatever she has done so far, if there's still damage to find, then any
+// 360 steps of the toy as it is now tell its fault from every other candidate.
+pub proof fn hidden_damage_can_be_told_by_ear(
+  repair: Repair,
+  gear: Size,
+  rival: Fault,
+  head_start: Int,
+  begin: Int,
+) {
+  require repair.hides_damage_on(gear)
+  require rival.is_on(repair.puzzle.train), rival.candidate != repair.puzzle.fault.candidate
+
+  claim any step in begin..begin + 360 {
+    any direction: Direction {
+      repair.would_click(step, direction)
+        != rival.is_heard(repair.puzzle.train, step + head_start, direction)
+    }
+  }
+
+  fairness.no_rival_sounds_alike(repair.puzzle, rival, head_start, begin)
+}
+
 // Cranking one way and then the other puts every gear back, even with a cover opened and a gear
 // replaced in between.
 pub fn cranking_back_undoes(
