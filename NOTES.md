@@ -3,14 +3,13 @@
 ## Open questions
 - **What counts as a candidate?** The spec doesn't list them. Here they are a chipped tooth on any gear, a bent tooth on any gear, and a worn pair in any mesh. Which tooth it is doesn't count, since that only shifts the rhythm.
 - **Can a toy have several faults?** The spec speaks of "its fault", so each toy has one.
-- **Does one new gear mend a worn pair?** Here it silences the click, but the job is done only when both gears are replaced. So a player who opens a worn gear by luck, and replaces it before she has listened, can no longer hear which neighbor is the other, and may have to guess. The alternatives are to refuse a new gear until both are found, or to let one mend the toy.
 - **Should Edda's answer about a gear that shows cost a star?** Here it's free, though her working gives the turn of its driver, which may be hidden (`--job 7 --seed 3`, K, e). The help says only that asking costs a star. The alternative is to charge whenever she names a hidden gear's turn.
 
 ## Rules that must always hold
 1. **The gears are where the arithmetic says.** Their positions follow from the tooth counts and the crank's step alone, and cranking back undoes cranking forward exactly. That's how they're drawn, and what Edda says of them.
 2. **Every click is real.** It comes from the fault that was fixed before I began, and nothing that I do moves that fault.
-3. **I never have to guess.** No other candidate on the diagram could make the rhythm that I hear, whichever of its teeth were damaged. Listening to any 360 steps, once each way, is enough, if I do so before I replace a gear.
-4. **The covers are few, but enough.** I can't open more than the job allows, and that's always enough to reach the damage.
+3. **I never have to guess.** No other candidate on the diagram could make the rhythm that I hear, whichever of its teeth were damaged. Listening to any 360 steps, once each way, is enough. As long as any damage is still under a cover, he clicks exactly as he did when he came in, whatever I've pressed.
+4. **The covers are few, but enough.** I can't open more than the job allows, and opening just the damaged gears, and then replacing them, always mends him.
 5. **I win by mending.** The drummer is mended when every damaged gear is replaced, and not before.
 6. **A closed cover keeps its secret** until the job is over, in color as well as in text.
 7. **I can trust a silence.** A toy's rhythm repeats within 180 steps, so when winding gives up after that many, there's no click to hear in that direction.
@@ -20,6 +19,7 @@
 - A click belongs to the step that the crank arrives at, so it falls on the same step in both directions.
 - The gears in windows are always sound, and the crank's gear always has a window.
 - Only a damaged gear whose cover is open can be replaced. A refused command costs nothing.
+- A worn gear can't be replaced while its partner is covered, and the refusal gives no hint of which gear that is. Once both are open, they may be replaced in either order. The first new gear stops the click, and only the second mends him.
 - A job is lost when no more covers may be opened and some damage is still hidden. The answer is then shown, and the same job is tried again on a new toy.
 - A mended toy earns one star, a second if no cover was opened on a sound gear, and a third if Edda did no sum for a hidden gear.
 - Advice to press o or r is given only when that would work, and goes at the next command.

@@ -24,7 +24,7 @@ Gear A moves one tooth for each step. Gears in mesh (`><`) pass teeth at the sam
 
 - A **chipped** tooth clicks in every mesh that it passes through.
 - A **bent** tooth does too, but only while its gear turns clockwise.
-- Two **worn** teeth, on gears in mesh, click only when they meet.
+- Two **worn** teeth, on gears in mesh, click only when they meet. Find both before you replace either.
 
 Say that he clicks every 48 steps, both ways. No gear takes 48 steps for a turn, but two in mesh take 12 and 16. They both finish a turn every 48 steps, so those two are worn.
 
@@ -32,8 +32,8 @@ Say that he clicks every 48 steps, both ways. No gear takes 48 steps for a turn,
 - **The gears.** Each gear's turn and direction follow from its driver's and the tooth counts. A step forward moves it one place, and a step back undoes that. No command moves a gear except cranking and winding.
 - **The clicks.** A step of the crank clicks exactly when the toy's fault does, until a gear is replaced, and never after that. At every click, each damaged tooth is in a mesh. Every mark in the notebook is a click that the fault makes, and the gap that's measured is between two neighboring marks. No command changes the tooth counts or the fault, and the toy stays on the bench until its job is over.
 - **The silences.** A puzzle's fault does click, both ways unless it's a bent tooth, and its rhythm repeats within 180 steps. Winding never runs past a click, and gives up only if there's none to hear in that direction, however far you crank.
-- **No guessing.** Listen to any 360 steps in a row, once each way, and no other candidate would have clicked at just the same ones, whichever teeth it's on and wherever they began. That holds only until a gear is replaced, since one new gear silences a worn pair.
-- **The covers.** A job begins with as many covers as it allows. You can't open more, and opening and replacing just the damaged gears always mends it. Opening and replacing act on the chosen gear alone, and no other command touches a cover.
+- **No guessing.** As long as any damage is still under a cover, he clicks exactly as he did when he came in, whatever you've done. Listen to any 360 steps in a row, once each way, and no other candidate would have clicked at just the same ones, whichever teeth it's on and wherever they began.
+- **The covers.** A job begins with as many covers as it allows. You can't open more, and opening just the damaged gears, and then replacing them, always mends it, in either order. No gear is replaced while damage is still hidden. Opening and replacing act on the chosen gear alone, and no other command touches a cover.
 - **Winning.** A job begins in progress. The toy is mended exactly when every damaged gear has been replaced, and then it never stumbles. The job is lost exactly when no covers are left and some damage is still hidden. A won job leads to the next and a lost one is tried again, and the total of stars carries over.
 - **The secret.** While a job is in progress, what's under the closed covers makes no difference to what the rules report of each gear, to the covers left, or to why opening or replacing is refused. That the screen shows no more than that is only tested.
 

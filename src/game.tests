@@ -45,6 +45,13 @@ fn Model.covers_left(self) -> Int { @covers_allowed - @opened.size }
 
 fn Model.is_won(self) -> Bool { @damaged().all(gear => @replaced.has(gear)) }
 
+fn Model.is_all_found(self) -> Bool { @damaged().all(gear => @opened.has(gear)) }
+
+// Whether this is an open worn gear, whose partner is still covered.
+fn Model.awaits_partner(self, gear: Size) -> Bool {
+  not @is_over() and @opened.has(gear) and @damaged().has(gear) and not @is_all_found()
+}
+
 fn Model.is_lost(self) -> Bool {
   @covers_left() == 0 and @damaged().any(gear => not @opened.has(gear))
 }
@@ -80,7 +87,7 @@ fn Model.play(edit self, move: Move) -> Text {
     :replace(target) => {
       gear = @gear(target)
       may_replace = not @is_over() and @opened.has(gear) and @damaged().has(gear)
-      if may_replace and not @replaced.has(gear) {
+      if may_replace and not @awaits_partner(gear) and not @replaced.has(gear) {
         @replaced.add(gear)
         @is_stumbling = false
       }
@@ -115,15 +122,23 @@ fn check_game(seed: u32, number: Int, moves: [Move]) {
     expect rows[14].is_blank() == not model.is_over()
     if not was_won { expect screen.contains("Rat-a-tat-tat!") == model.is_won() }
     if not was_lost {
-      is_silenced = not model.replaced.is_empty()
-      expect screen.contains("goes home stumbling") == (model.is_lost() and not is_silenced)
-      expect screen.contains("goes home only half mended") == (model.is_lost() and is_silenced)
+      expect screen.contains("goes home stumbling") == model.is_lost()
+    }
+
+    if move is :replace(target) {
+      gear = model.gear(target)
+      expect screen.contains("Find {letter(gear)}'s worn partner") == model.awaits_partner(gear)
+    }
+
+    if move is :open(target) | :replace(target) {
+      expect (rows[22] == " Crank to watch it come round.")
+        == model.awaits_partner(model.gear(target))
     }
 
     // At an open cover she's told whether the gear is damaged, and whether there's more to find.
     if move is :open(target) and model.covers_left() < covers_before and not model.is_lost() {
       is_damaged = model.damaged().has(model.gear(target))
-      is_all_found = model.damaged().all(gear => model.opened.has(gear))
+      is_all_found = model.is_all_found()
       expect screen.contains("is sound.") == not is_damaged
       expect screen.contains("has one too.") == (is_damaged and not is_all_found)
       expect screen.contains("There it is:") == (is_damaged and is_all_found)
@@ -150,6 +165,7 @@ test "and when each job is won, lost or left half mended" {
   listen = [Move.wind(:forward), :idle(5), :wind(:back)]
   ending: List<Move> = each(
     [:open(first), :replace(first), :wind(:back), :open(second), :replace(second)],
+    [:open(second), :replace(second), :open(first), :replace(first), :replace(second)],
     [:open(first), :open(second), :replace(second), :idle(0), :replace(first)],
     List.filled_by(6, gear => Move.open(:gear(u8(gear)))),
     [:open(first), :replace(first), :open(:gear(1)), :open(:gear(2)), :open(:gear(3))],

@@ -46,3 +46,9 @@ pub fn Player.frame_after(edit self, keys: Str) -> Frame {
 
 // Returns the text on the screen after these keys are typed.
 pub fn Player.press(edit self, keys: Str) -> Text { @frame_after(keys).text() }
+
+// Returns what the café says on the screen after these keys are typed, as one line.
+pub fn Player.reply_to(edit self, keys: Str) -> Text {
+  screen = @press(keys)
+  screen.lines()[21..23].map(line => line.trim()).join(" ").trim()
+}

@@ -18,7 +18,13 @@ pub type Sight = hidden | sound | damaged(kind: Kind, tooth: Size) | replaced
 
 pub type Outcome = in_progress | mended | out_of_covers
 
-pub type Refusal = job_is_over | already_visible | no_covers_left | still_covered | not_damaged
+pub type Refusal =
+  | job_is_over
+  | already_visible
+  | no_covers_left
+  | still_covered
+  | not_damaged
+  | partner_covered
 
 pub type Repair {
   puzzle: Puzzle,
@@ -65,11 +71,11 @@ pub spec fn Repair.is_after_opening(self, before: Repair, gear: Size) -> Bool {
   }
 }
 
-// The same for replacing a gear.
+// The same for replacing a gear, which has to wait until all of the damage is found.
 pub spec fn Repair.is_after_replacing(self, before: Repair, gear: Size) -> Bool {
   require gear < before.gear_count()
 
-  if before.look_at(gear) is :damaged(_, _) {
+  if before.look_at(gear) is :damaged(_, _) and not before.has_hidden_damage() {
     @has_changed_in_play(before, gear, :replaced)
   } else {
     @covers == before.covers
@@ -156,6 +162,17 @@ pub fn Repair.has_wasted_a_cover(self) -> Bool {
   false
 }
 
+// This is no secret, since a toy has one fault, and only worn gears come in pairs.
+pub fn Repair.has_hidden_damage(self) -> Bool {
+  claim result == any gear in 0..@covers.size { @hides_damage_on(gear) }
+
+  for gear, cover in @covers {
+    if cover is :closed and @puzzle.damaged_tooth(gear) is not none { return true }
+  }
+
+  false
+}
+
 // Turns the crank by one step, and returns whether the toy clicked. A worn tooth is silent once its
 // partner has been replaced.
 pub fn Repair.crank(edit self, direction: Direction) -> Bool {
@@ -212,7 +229,10 @@ pub fn Repair.open_cover(edit self, gear: Size) {
 pub fn Repair.replace_gear(edit self, gear: Size) {
   require gear < @gear_count()
 
-  claim succeeds == old (@look_at(gear) is :damaged(_, _) and @outcome() is :in_progress)
+  claim succeeds
+    == old (@look_at(gear) is :damaged(_, _)
+      and not @has_hidden_damage()
+      and @outcome() is :in_progress)
   claim if succeeds { @covers[gear] is :replaced }
   claim every other in 0..@covers.size { other == gear or @covers[other] == (old @covers)[other] }
   claim if fails { self == old self }
@@ -221,6 +241,7 @@ pub fn Repair.replace_gear(edit self, gear: Size) {
   match @look_at(gear) {
     :hidden => fail Refusal.still_covered
     :sound | :replaced => fail Refusal.not_damaged
+    :damaged(:worn, _) if @has_hidden_damage() => fail Refusal.partner_covered
     :damaged(_, _) => @covers[gear] = :replaced
   }
 }

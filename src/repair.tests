@@ -32,11 +32,20 @@ test "one new gear silences a worn pair, and it takes two to mend it" {
   var repair = Repair.new(worn_puzzle())
   expect repair.listen(:forward, 60) == [5, 53]
   repair.open_cover(1)
-  repair.replace_gear(1)
-  expect repair.listen(:forward, 100).is_empty() and repair.outcome() is :in_progress
   repair.open_cover(2)
-  repair.replace_gear(2)
+  (first, second) = each((1, 2), (2, 1))
+  repair.replace_gear(first)
+  expect repair.listen(:forward, 100).is_empty() and repair.outcome() is :in_progress
+  repair.replace_gear(second)
   expect repair.outcome() is :mended
+}
+
+test "a worn gear stays, and clicks on, while its partner is covered" {
+  var repair = Repair.new(worn_puzzle())
+  gear = each(1, 2)
+  repair.open_cover(gear)
+  expect repair.replace_gear(gear) fails :partner_covered
+  expect repair.listen(:forward, 60) == [5, 53] and repair.covers_left() == 1
 }
 
 test "the job is lost when the last cover leaves damage hidden" {

@@ -69,17 +69,25 @@ pub fn stays_mended(edit repair: Repair, direction: Direction) -> Bool {
   not repair.crank(direction) and repair.outcome() is :mended
 }
 
-// A player who has worked out the fault can always mend the toy.
-pub fn can_be_mended(puzzle: Puzzle) -> Bool {
+// A player who has worked out the fault can always mend the toy. She may open a worn pair in either
+// order, and then replace it in either order.
+pub fn can_be_mended(
+  puzzle: Puzzle,
+  opens_driver_first: Bool,
+  replaces_driver_first: Bool,
+) -> Bool {
   claim succeeds and result
 
   var repair = Repair.new(puzzle)
   Candidate { kind, gear } = puzzle.fault.candidate
-  repair.open_cover(gear)
-  repair.replace_gear(gear)
   if kind is :worn and puzzle.train.gears[gear].drive is :mesh(driver, _) {
-    repair.open_cover(driver)
-    repair.replace_gear(driver)
+    repair.open_cover(if opens_driver_first { driver } else { gear })
+    repair.open_cover(if opens_driver_first { gear } else { driver })
+    repair.replace_gear(if replaces_driver_first { driver } else { gear })
+    repair.replace_gear(if replaces_driver_first { gear } else { driver })
+  } else {
+    repair.open_cover(gear)
+    repair.replace_gear(gear)
   }
 
   repair.outcome() is :mended
@@ -109,8 +117,30 @@ pub proof fn answers_keep_the_secret(one: Repair, other: Repair, gear: Size) {
   claim one.look_at(gear) == other.look_at(gear)
   claim one.revealed_fault() == other.revealed_fault()
   claim one.has_wasted_a_cover() == other.has_wasted_a_cover()
+  claim one.has_hidden_damage() == other.has_hidden_damage()
   claim one.train() == other.train() and one.gear_count() == other.gear_count()
   claim one.covers_left() == other.covers_left() and one.covers_allowed() == other.covers_allowed()
+
+  all_found_in_both(one, other)
+  all_found_in_both(other, one)
+}
+
+// A whole fault that's uncovered in one toy is uncovered in the other, which leaves no damage to
+// hide.
+proof fn all_found_in_both(one: Repair, other: Repair) {
+  require differ_only_under_covers(one, other)
+
+  claim if not one.has_hidden_damage() { not other.has_hidden_damage() }
+
+  if not one.has_hidden_damage() {
+    Candidate { kind, gear } = one.puzzle.fault.candidate
+    prove not one.hides_damage_on(gear)
+    prove other.puzzle.damaged_tooth(gear) is not none
+    if kind is :worn and one.puzzle.train.gears[gear].drive is :mesh(driver, _) {
+      prove not one.hides_damage_on(driver)
+      prove other.puzzle.damaged_tooth(driver) is not none
+    }
+  }
 }
 
 // Nor does a refusal.
@@ -119,6 +149,7 @@ pub fn refusals_keep_the_secret(one: Repair, other: Repair, gear: Size) -> Bool 
 
   claim result
 
+  proof answers_keep_the_secret(one, other, gear)
   refusal_to_open(one, gear) == refusal_to_open(other, gear)
     and refusal_to_replace(one, gear) == refusal_to_replace(other, gear)
 }

@@ -100,7 +100,13 @@ test "one worn gear doesn't show which of its neighbors is the other" {
   with_c = Candidate { kind: :worn, gear: 2 }.engaged_at(train, 26) else panic("no teeth meet")
   (one, other) = (Puzzle.offer(train, with_a, [], 2), Puzzle.offer(train, with_c, [], 2))
   look_round = ["A", "r", "e", "C", "r", "e", "B"]
-  expect stay_alike(one, other, ["B", "o", right] + look_round + ["r", "f"] + look_round)
+
+  // B is refused a new gear, and then she cranks to step 19, just short of the first click.
+  expect stay_alike(
+    one,
+    other,
+    ["B", "o", right] + look_round + ["r"] + List.filled(18, right) + look_round,
+  )
 }
 
 test "a chipped toy and a bent one look alike under any keys" (choices: List<u8>) {

@@ -130,7 +130,7 @@ test "winding reaches a click on its last step, and gives up there if there's no
   fault = Candidate { kind: :worn, gear: 1 }.engaged_at(train, 0) else panic("no teeth meet")
   var player = playing(Puzzle.offer(train, fault, [], 2))
   expect player.wind("b").contains("stumbles at step -180, going back")
-  expect player.wind("Borb").contains("180 steps back, and not one stumble")
+  expect player.wind("AoBorb").contains("180 steps back, and not one stumble")
   expect player.app.bench.repair.step == -360
 }
 
@@ -253,8 +253,8 @@ test "whatever is pressed, every mark is a click and every message fits" (
     expect tui.wrap([tui.Run { text: player.app.bench.remarks() }], width - 2).size <= 2
   }
 
-  // Opening covers until the job ends reveals the fault.
-  _ = player.press("A{"{down}or".repeat(11)}")
+  // Opening covers until the job ends reveals the fault. A worn pair takes two rounds to replace.
+  _ = player.press("A{"{down}or".repeat(22)}")
   repair = player.app.bench.repair
   fault = repair.revealed_fault() else panic("the job didn't end")
   for mark in player.app.bench.notebook.marks {
@@ -330,10 +330,11 @@ test "the second worn gear doesn't send her looking for a third" {
   expect player.press(each("Co", "rCo")).contains("There it is: C has the other worn tooth.")
 }
 
-test "a drummer who's been silenced isn't said to go home stumbling" {
-  var player = playing(worn_puzzle())
-  expect player.press("BorAo").contains("he goes home only half mended.")
-  expect player.wind("f").contains("not one stumble")
+test "a drummer who goes home stumbling really does stumble" {
+  var player = Player.new(App.new(3, 7))
+  expect player.press("DorEo").contains("he goes home stumbling.")
+  expect player.press("Dr").contains("This job is over.")
+  expect player.wind("f").contains("stumbles at step 104,")
 }
 
 test "the stars add up over a day of jobs won and lost" (seed: u32, plans: [(Bool, Bool); 9]) {
@@ -345,7 +346,9 @@ test "the stars add up over a day of jobs won and lost" (seed: u32, plans: [(Boo
     damaged = gears.filter(gear => puzzle.damaged_tooth(gear) is not none)
     sound = gears.filter(gear => not damaged.has(gear))
     if asks_edda { _ = player.press("{letter(damaged[0])}e") }
-    for gear in if loses { sound } else { damaged } { _ = player.press("{letter(gear)}or") }
+    for key in ["o", "r"] {
+      for gear in if loses { sound } else { damaged } { _ = player.press("{letter(gear)}{key}") }
+    }
 
     if not loses {
       total += if asks_edda { 2 } else { 3 }
@@ -372,6 +375,30 @@ test "he stumbles on the screen at the fault's clicks, and at no other step" {
 
 test "r on the first worn gear doesn't take away the click that leads to the second" {
   var player = Player.new(App.new(3, 7))
-  expect player.wind("Dorf").contains("stumbles at step 104,")
+  expect player.reply_to("Do")
+    == "D has a worn tooth, so a gear that it meshes with has one too. Crank to watch it come round."
+  expect player.reply_to("r")
+    == "Find D's worn partner first. A new gear now would hide the click. "
+      + "Crank to watch it come round."
+  screen = player.press("")
+  expect screen.contains("Covers to open: 1 of 2") and screen.contains("┏ D ↺ ↑ X┓")
+  expect player.wind("f").contains("stumbles at step 104,")
   expect player.wind("f").contains("stumbles at step 248,")
+}
+
+test "once both worn gears are found, one new gear stops the click and the second mends him" {
+  var player = Player.new(App.new(3, 7))
+  for keys in ["Dorf", "f"] { _ = player.wind(keys) }
+  screen = player.press("Go")
+  expect screen.contains("G has the other worn tooth.") and screen.contains("press r to replace G.")
+  expect player.press("r").contains("A new G stops the click, but its worn partner")
+  expect player.wind("f").contains("180 steps forward, and not one stumble")
+  expect player.press("Dr").contains("Rat-a-tat-tat! ★★★")
+}
+
+test "an open cover on a sound gear doesn't count as finding the worn partner" {
+  var player = Player.new(App.new(0, 5))
+  expect player.press("CoBoCr")
+    .contains("Find C's worn partner first. A new gear now would hide the click.")
+  expect player.press("EoCrEr").contains("Rat-a-tat-tat! ★★☆")
 }

@@ -80,20 +80,20 @@ pub fn refused(refusal: Refusal, gear: Size) -> Text {
     :no_covers_left => "That was the last cover that you may open."
     :still_covered => "{letter(gear)} is under its cover."
     :not_damaged => "There's nothing wrong with {letter(gear)}."
+    :partner_covered =>
+      "Find {letter(gear)}'s worn partner first. A new gear now would hide the click."
   }
 }
 
 pub fn opened(repair: Repair, gear: Size) -> Text {
   name = letter(gear)
-  sights = List.filled_by(repair.gear_count(), each => repair.look_at(each))
   if repair.outcome() is :out_of_covers {
-    state = if sights.has(:replaced) { "only half mended" } else { "stumbling" }
-    return "That was the last cover, and he goes home {state}.\nPress n to try another like him."
+    return "That was the last cover, and he goes home stumbling.\nPress n to try another like him."
   }
 
-  found = sights.count(sight => sight is :damaged(_, _) | :replaced)
-  match sights[gear] {
-    :damaged(:worn, _) if found == 2 => "There it is: {name} has the other worn tooth."
+  match repair.look_at(gear) {
+    :damaged(:worn, _) if not repair.has_hidden_damage() =>
+      "There it is: {name} has the other worn tooth."
     :damaged(:worn, _) => "{name} has a worn tooth, so a gear that it meshes with has one too."
     :damaged(kind, _) => "There it is: {name} has a {kind.name} tooth."
     :sound => "Every tooth on {name} is sound. Still, now you can count its turns."
@@ -106,6 +106,7 @@ pub fn advice(repair: Repair, gear: Size) -> Text {
   if repair.outcome() is not :in_progress { return "" }
   match repair.look_at(gear) {
     :hidden if repair.covers_left() > 0 => "Press o to open it."
+    :damaged(:worn, _) if repair.has_hidden_damage() => "Crank to watch it come round."
     :damaged(_, _) => "Crank to watch it come round, or press r to replace {letter(gear)}."
     else => ""
   }

@@ -133,7 +133,8 @@ for job in range(1, JOBS + 1):
     found = explanations(speeds, meshes, listen(game))
     assert len(found) == 1, f"{found} fit\n{game.text()}"
     kind, gears = found.pop()
-    game.press("".join(gear + "or" for gear in gears), rf"(?s)(was|were) {kind}.*★★★.*n next toy")
+    keys = "".join(gear + key for key in "or" for gear in gears)  # open all, and then replace
+    game.press(keys, rf"(?s)(was|were) {kind}.*★★★.*n next toy")
     os.write(game.fd, b"n")
 
 game.press("", rf"★ {3 * JOBS} ")
