@@ -1,9 +1,7 @@
 # Notes
 
 ## Open questions
-- **What counts as a candidate?** The spec doesn't list them. Here they are a chipped tooth on any gear, a bent tooth on any gear, and a worn pair in any mesh. Which tooth it is doesn't count, since that only shifts the rhythm.
-- **Can a toy have several faults?** The spec speaks of "its fault", so each toy has one.
-- **Should Edda's answer about a gear that shows cost a star?** Here it's free, though her working gives the turn of its driver, which may be hidden (`--job 7 --seed 3`, K, e). The help says only that asking costs a star. The alternative is to charge whenever she names a hidden gear's turn.
+None.
 
 ## Rules that must always hold
 1. **The gears are where the arithmetic says.** Their positions follow from the tooth counts and the crank's step alone, and cranking back undoes cranking forward exactly. That's how they're drawn, and what Edda says of them.
@@ -13,8 +11,11 @@
 5. **I win by mending.** The drummer is mended when every damaged gear is replaced, and not before.
 6. **A closed cover keeps its secret** until the job is over, in color as well as in text.
 7. **I can trust a silence.** A toy's rhythm repeats within 180 steps, so when winding gives up after that many, there's no click to hear in that direction.
+8. **A hidden gear's sum isn't free.** While a job is in progress, Edda's answer about a gear that shows never names a hidden one.
 
 ## Other rules
+- Each toy has one fault.
+- The candidates are a chipped tooth on any gear, a bent tooth on any gear, and a worn pair in any mesh. Which tooth it is doesn't count, since that only shifts the rhythm.
 - The crank has no end stop, and its step can be negative.
 - A click belongs to the step that the crank arrives at, so it falls on the same step in both directions.
 - The gears in windows are always sound, and the crank's gear always has a window.
@@ -22,6 +23,7 @@
 - A worn gear can't be replaced while its partner is covered, and the refusal gives no hint of which gear that is. Once both are open, they may be replaced in either order. The first new gear stops the click, and only the second mends him.
 - A job is lost when no more covers may be opened and some damage is still hidden. The answer is then shown, and the same job is tried again on a new toy.
 - A mended toy earns one star, a second if no cover was opened on a sound gear, and a third if Edda did no sum for a hidden gear.
+- Asking Edda about a gear that shows (window, open or replaced) is free. If its driver is hidden and the job is in progress, she gives only that gear's own turn and direction. Otherwise she gives her whole working.
 - Advice to press o or r is given only when that would work, and goes at the next command.
 - In job 4, a bent tooth on another hidden gear would make the same gaps, so the direction is needed.
 - Only clicks can be marked. A pencilled figure runs from 1 to 999, and isn't checked.
