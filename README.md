@@ -15,7 +15,7 @@ It needs a terminal of at least 80 × 24 that shows Unicode.
 | Space or m | Mark the last click on the tape |
 | ↑ ↓, Tab, or A to K | Choose a gear |
 | digits, Backspace | Pencil in that gear's steps per turn, or rub them out |
-| e | Ask Edda to do that sum |
+| e | Ask Edda to do that sum, which costs a star only for a hidden gear |
 | o, r | Open the gear's cover, replace the gear |
 | n | Take the next toy, once this job is over |
 | ?, q | Help, quit |
@@ -45,6 +45,7 @@ The proofs stop at the game's state and commands. None is about a key, a word or
 - That the code's idea of a click (where the meshes are, and which way a bent tooth catches) matches the diagram. It's compared with a separate model, and test/play_by_ear.py solves every job in the built program from the screen alone.
 - That making up toys at random soon finds one that passes the check, and that it has the kind of rhythm that its job's story tells.
 - That the arrows, the close-up and Edda's answers give each gear's real turn and direction. They're compared with that model on every job. The diagram's links and the close-up's teeth are read back from the picture.
+- That while a job is in progress, Edda's answer about a gear that shows never names a hidden one.
 - That the screen gives away nothing under a closed cover. Whole frames, with their colors, are compared between toys that have the same diagram and different faults.
 - That the keys give the right commands, and the screen shows the real step, stumbles, covers left, findings and verdict. Generated games are played beside a plain model of the rules.
 - That following the advice on o and r does what it says, and that the game waits while the terminal is too small.

@@ -264,7 +264,7 @@ fn Bench.type_digit(edit self, digit: Int) {
 
 // It costs nothing to ask about a gear that shows, or once the job is over.
 fn Bench.ask_edda(edit self) {
-  @message = words.working(@repair.train(), @selected)
+  @message = words.eddas_answer(@repair, @selected)
   if @repair.look_at(@selected) is :hidden {
     @notebook.pencil(@selected, Figure(@repair.train().gears[@selected].turn()))
     if @repair.outcome() is :in_progress { @has_asked_edda = true }

@@ -10,7 +10,14 @@ import ./words { letter }
 // `damage` picks one of the damaged gears, so that games are won as well as lost.
 type Target = gear(u8) | damage(u8)
 
-type Move = crank(Direction) | wind(Direction) | open(Target) | replace(Target) | idle(u8)
+type Move =
+  | crank(Direction)
+  | wind(Direction)
+  | open(Target)
+  | replace(Target)
+  | ask(Target)
+  | idle(u8)
+
 type Moves = List<Move> where it.size <= 24
 
 // These change nothing in the toy.
@@ -42,6 +49,8 @@ fn Model.gear(self, target: Target) -> Size {
 }
 
 fn Model.covers_left(self) -> Int { @covers_allowed - @opened.size }
+
+fn Model.shows(self, gear: Size) -> Bool { @puzzle.windows.has(gear) or @opened.has(gear) }
 
 fn Model.is_won(self) -> Bool { @damaged().all(gear => @replaced.has(gear)) }
 
@@ -94,7 +103,22 @@ fn Model.play(edit self, move: Move) -> Text {
 
       "{letter(gear)}r"
     }
+    :ask(target) => "{letter(@gear(target))}e"
     :idle(pick) => idle_keys[pick % idle_keys.size] + if @is_over() { "" } else { "n" }
+  }
+}
+
+// A free answer names no hidden gear while the job is in progress, and that's all that Edda leaves
+// out.
+fn check_answer(model: Model, gear: Size, answer: Str) {
+  gears = List.filled_by(model.puzzle.train.gears.size, at => Size(at))
+  words = answer.replace("“", " ").replace(",", " ")
+  named = gears.filter(at => words.contains(" {letter(at)} "))
+  is_free = model.shows(gear) and not model.is_over()
+  expect named.has(gear)
+  if is_free { expect named.all(at => model.shows(at)) }
+  if model.puzzle.train.gears[gear].driver() is some(driver) {
+    expect named.has(driver) == (model.shows(driver) or not is_free)
   }
 }
 
@@ -135,6 +159,8 @@ fn check_game(seed: u32, number: Int, moves: [Move]) {
         == model.awaits_partner(model.gear(target))
     }
 
+    if move is :ask(target) { check_answer(model, model.gear(target), player.reply_to("")) }
+
     // At an open cover she's told whether the gear is damaged, and whether there's more to find.
     if move is :open(target) and model.covers_left() < covers_before and not model.is_lost() {
       is_damaged = model.damaged().has(model.gear(target))
@@ -171,4 +197,14 @@ test "and when each job is won, lost or left half mended" {
     [:open(first), :replace(first), :open(:gear(1)), :open(:gear(2)), :open(:gear(3))],
   )
   check_game(each(0, 1), each(1..=job_count), listen + ending + listen)
+}
+
+test "and when Edda is asked about every gear, at each stage of a job" {
+  (first, second) = (Target.damage(0), Target.damage(1))
+  ask_all = List.filled_by(11, gear => Move.ask(:gear(u8(gear))))
+  stages: List<Move> = each(
+    [:open(first), :open(second), :replace(second), :replace(first)],
+    List.filled_by(6, gear => Move.open(:gear(u8(gear)))),
+  )
+  check_game(2, each(1..=job_count), ask_all + stages.flat_map(move => [move] + ask_all))
 }

@@ -13,7 +13,7 @@ const lines = [
   ("  ══", "Gears on one shaft turn together, whatever their teeth."),
   ("", "↑ ↓ or its capital letter chooses a gear. Type its steps per turn,"),
   ("", "and the tape measures your gap by it. Backspace rubs that out."),
-  ("", "e asks Edda to do the sum, which costs this job a star."),
+  ("", "e asks Edda for the sum. That costs a star only for a hidden gear."),
   ("", ""),
   ("Compare", "The toy has one fault, and no other could make the same rhythm."),
   ("  chipped", "One tooth clicks in each mesh of its gear, on every turn. So a gear"),

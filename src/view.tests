@@ -242,6 +242,11 @@ test "? shows the help, and the key that closes it does nothing else" {
   expect player.session.has_quit()
 }
 
+test "the help says when Edda costs a star" {
+  var player = playing(chipped_puzzle())
+  expect player.press("?").contains("That costs a star only for a hidden gear.")
+}
+
 test "whatever is pressed, every mark is a click and every message fits" (
   seed: u32,
   choices: List<u8>,

@@ -43,8 +43,19 @@ pub fn no_need_to_pencil(gear: Size) -> Text {
   "{letter(gear)} is in plain sight, so its turn is already on the diagram."
 }
 
+// It's free to ask about a gear that shows, so that mustn't get a hidden gear's sum done too.
+pub fn eddas_answer(repair: Repair, at: Size) -> Text {
+  train = repair.train()
+  has_hidden_driver = train.gears[at].driver() is some(driver) and repair.look_at(driver) is :hidden
+  if has_hidden_driver and repair.look_at(at) is not :hidden and repair.outcome() is :in_progress {
+    turn_and_direction(train, at, "is in plain sight, and a turn takes")
+  } else {
+    working(train, at)
+  }
+}
+
 // Edda's sum for a gear's turn.
-pub fn working(train: Train, at: Size) -> Text {
+fn working(train: Train, at: Size) -> Text {
   gear = train.gears[at]
   sum = match gear.drive {
     :crank => "is on the crank, which moves it a tooth a step. So a turn takes"
@@ -57,8 +68,13 @@ pub fn working(train: Train, at: Size) -> Text {
     }
   }
 
+  turn_and_direction(train, at, sum)
+}
+
+fn turn_and_direction(train: Train, at: Size, reason: Str) -> Text {
+  gear = train.gears[at]
   way = if gear.is_clockwise { "forward" } else { "back" }
-  "Edda: “{letter(at)} {sum} {gear.turn()} steps. It turns clockwise as you crank {way}.”"
+  "Edda: “{letter(at)} {reason} {gear.turn()} steps. It turns clockwise as you crank {way}.”"
 }
 
 // Says exactly how many turns a gear makes in this many steps, as in "2 1/3 turns".

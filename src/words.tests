@@ -1,8 +1,9 @@
 import extra/tui
+import ./app { App }
 import ./fault { Candidate, candidates }
 import ./jobs
 import ./model
-import ./player { playing }
+import ./player { Player, playing }
 import ./repair { Click }
 import ./samples { bent_puzzle, chipped_puzzle, job_count, puzzle_for, sample_train, worn_puzzle }
 
@@ -82,6 +83,8 @@ test "Edda gives the model's turn and direction for every gear, and her sum is r
   speeds = model.speeds(puzzle.train)
   turns = speeds.map(speed => model.full_turn / speed.abs())
   var player = playing(puzzle)
+  is_over = each(false, true)
+  if is_over { _ = player.press("\tor".repeat(2 * gears.size)) }
   for gear, speed in speeds {
     screen = player.press("{letter(gear)}e").replace("\n", "")  // Each line begins with a space.
     way = if speed > 0 { "forward" } else { "back" }
@@ -89,6 +92,11 @@ test "Edda gives the model's turn and direction for every gear, and her sum is r
     expect screen.contains(" {turns[gear]} steps. It turns clockwise as you crank {way}.”")
     expect player.app.bench.known_turn(gear) == turns[gear]
     if gears[gear].drive is :mesh(driver, _) {
+      if puzzle.windows.has(gear) and not puzzle.windows.has(driver) and not is_over {
+        expect screen.contains("is in plain sight, and a turn takes {turns[gear]} steps.")
+        continue
+      }
+
       teeth = gears[driver].teeth
       expect screen.contains(
         "with {letter(driver)}, which takes {turns[driver]} steps for its {teeth} teeth"
@@ -119,4 +127,38 @@ test "Edda and the diagnosis both name the direction in which a bent tooth is he
 test "the diagnosis counts each mesh of a chipped gear" {
   fault = Fault { candidate: Candidate { kind: :chipped, gear: 2 }, tooth: 0 }
   expect diagnosis(sample_train(), fault) == "C was chipped: 2 clicks in each turn of 16 steps."
+}
+
+test "Edda doesn't name the hidden driver of a gear in a window until the job is over" {
+  var player = Player.new(App.new(3, 7))
+  expect player.reply_to("Ke")
+    == "Edda: “K is in plain sight, and a turn takes 54 steps. "
+      + "It turns clockwise as you crank forward.”"
+  expect player.app.bench.notebook.figure(Int('I') - Int('A')) is none
+  expect player.press("DoGorDr").contains("★★★")
+  expect player.reply_to("Ke").starts_with("Edda: “K meshes with I, which takes 54 steps")
+}
+
+test "nor the gear that turns its shaft, until that's uncovered" {
+  var player = Player.new(App.new(2, 5))
+  expect player.reply_to("Ce")
+    == "Edda: “C is in plain sight, and a turn takes 24 steps. "
+      + "It turns clockwise as you crank back.”"
+  expect player.reply_to("BoCe").starts_with("Edda: “C shares a shaft with B")
+}
+
+test "a gear whose cover is open is in plain sight too, and free to ask about" {
+  var player = Player.new(App.new(42, 1))
+  screen = player.press("Eo")
+  expect screen.contains("E has a chipped tooth.") and screen.contains("press r to replace E.")
+  expect player.reply_to("e")
+    == "Edda: “E is in plain sight, and a turn takes 12 steps. "
+      + "It turns clockwise as you crank back.”"
+  expect player.press("r").contains("Rat-a-tat-tat! ★★★")
+}
+
+test "a covered gear gets her whole working, for a star" {
+  var player = Player.new(App.new(42, 1))
+  expect player.reply_to("Ee").starts_with("Edda: “E meshes with C, which takes 28 steps")
+  expect player.press("or").contains("Rat-a-tat-tat! ★★☆")
 }
