@@ -35,7 +35,7 @@ Say that he clicks every 48 steps, both ways. No gear takes 48 steps for a turn,
 - **No guessing.** As long as any damage is still under a cover, he clicks exactly as he did when he came in, whatever you've done. Listen to any 360 steps in a row, once each way, and no other candidate would have clicked at just the same ones, whichever teeth it's on and wherever they began.
 - **The covers.** A job begins with as many covers as it allows. You can't open more, and opening just the damaged gears, and then replacing them, always mends it, in either order. No gear is replaced while damage is still hidden. Opening and replacing act on the chosen gear alone, and no other command touches a cover.
 - **Winning.** A job begins in progress. The toy is mended exactly when every damaged gear has been replaced, and then it never stumbles. The job is lost exactly when no covers are left and some damage is still hidden. A won job leads to the next and a lost one is tried again, and the total of stars carries over.
-- **The secret.** While a job is in progress, what's under the closed covers makes no difference to what the rules report of each gear, to the covers left, or to why opening or replacing is refused. That the screen shows no more than that is only tested.
+- **The secret.** While a job is in progress, what's under the closed covers makes no difference to what the rules report of each gear, to the covers left, to whether more damage is hidden, or to why opening or replacing is refused. That the screen shows no more than that is only tested.
 
 The 180 steps, the 360 steps and there being enough covers rest on a check of each puzzle, made at run time before it's offered. What's proved is that the check is enough.
 

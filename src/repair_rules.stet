@@ -121,6 +121,7 @@ pub proof fn answers_keep_the_secret(one: Repair, other: Repair, gear: Size) {
   claim one.train() == other.train() and one.gear_count() == other.gear_count()
   claim one.covers_left() == other.covers_left() and one.covers_allowed() == other.covers_allowed()
 
+  // Damage is hidden in both toys or in neither.
   all_found_in_both(one, other)
   all_found_in_both(other, one)
 }
@@ -135,10 +136,8 @@ proof fn all_found_in_both(one: Repair, other: Repair) {
   if not one.has_hidden_damage() {
     Candidate { kind, gear } = one.puzzle.fault.candidate
     prove not one.hides_damage_on(gear)
-    prove other.puzzle.damaged_tooth(gear) is not none
     if kind is :worn and one.puzzle.train.gears[gear].drive is :mesh(driver, _) {
       prove not one.hides_damage_on(driver)
-      prove other.puzzle.damaged_tooth(driver) is not none
     }
   }
 }
