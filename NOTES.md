@@ -12,6 +12,9 @@ None.
 6. **A closed cover keeps its secret** until the job is over, in color as well as in text.
 7. **I can trust a silence.** A toy's rhythm repeats within 180 steps, so when winding gives up after that many, there's no click to hear in that direction.
 8. **A hidden gear's sum isn't free.** While a job is in progress, Edda's answer about a gear that shows never names a hidden one.
+9. **The truth is never told "No".** If my turns and directions are right, that holds for the real fault however I've cranked and marked.
+10. **Only the truth fits in the end.** If they're right, and I've cranked the same 360 consecutive steps each way, marking every click, before replacing anything, no other theory fits.
+11. **A theory never peeks.** The same diagram, pencil and evidence give the same verdict and row, whatever the covers hide.
 
 ## Other rules
 - Each toy has one fault.
@@ -27,5 +30,14 @@ None.
 - Advice to press o or r is given only when that would work, and goes at the next command.
 - In job 4, a bent tooth on another hidden gear would make the same gaps, so the direction is needed.
 - Only clicks can be marked. A pencilled figure runs from 1 to 999, and isn't checked.
+- d steps a hidden gear through ↻, ↺ and blank, and is refused on a gear that shows. Edda's answer about a hidden gear pencils its direction too. Backspace rubs out only the figure.
+- t steps the chosen gear through chipped, bent, worn with its driver (if they mesh) and no theory, and begins again at chipped on another gear. There's one theory at a time, and it's free. It's put away when the job ends, and t is then refused.
+- t and d stop a wind and end the figure that's being typed, as any other command does.
+- A theory goes by the real turn and direction of a gear that shows, and by the pencil for a hidden one. Each side of a box is a quarter turn from the next. Only a bent tooth needs a direction.
+- The evidence is the marks, and each step that the crank arrived at in silence, each with its direction and counted once. An unmarked click counts neither way. Silences from before the first new gear still count, and later ones don't.
+- A theory's rhythm falls on the lowest marked step, whichever way that was marked. Of several ways to line it up, it takes the one that disagrees with the least evidence, and then the one whose following clicks come soonest.
+- The verdict is the first that applies of: a missing turn (the driver's first), a bent tooth's missing direction, a gap that isn't whole, no mark, the disagreement at the lowest step (forward before back), and "It fits so far."
+- The tape makes room for the theory row while a theory is named, so that it doesn't jump as a figure is typed. The row is blank unless the verdict is "No" or "fits". Its clicks never make him stumble, stop a wind or change the scale.
+- Space turns the help to its second page. Any other key closes it.
 - In a terminal that's too small the game waits, and only quitting works.
 - Nothing is saved. `--job` takes 1 to 8, where 8 is the first walk-in.
