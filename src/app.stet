@@ -17,6 +17,7 @@ pub type Command =
   | select_previous
   | type_digit(Int)
   | rub_out
+  | next_direction
   | ask_edda
   | open_cover
   | replace_gear
@@ -212,6 +213,7 @@ pub fn Bench.apply(edit self, command: Command) {
     :select_previous => @selected = (@selected + count - 1) % count
     :type_digit(digit) => @type_digit(digit)
     :rub_out => @notebook.pencil(@selected, none)
+    :next_direction => @next_direction()
     :ask_edda => @ask_edda()
     :open_cover => @open_cover() catch refusal { @message = words.refused(refusal, @selected) }
     :replace_gear => @replace_gear() catch refusal { @message = words.refused(refusal, @selected) }
@@ -262,11 +264,28 @@ fn Bench.type_digit(edit self, digit: Int) {
   @notebook.pencil(@selected, Figure.of(so_far * 10 + digit) else Figure.of(digit))
 }
 
+fn Bench.next_direction(edit self) {
+  if @repair.look_at(@selected) is not :hidden {
+    @message = words.no_need_for_direction(@selected)
+    return
+  }
+
+  is_clockwise: Bool? = match @notebook.is_clockwise(@selected) {
+    none => true
+    some(true) => false
+    some(false) => none
+  }
+
+  @notebook.pencil_direction(@selected, is_clockwise)
+}
+
 // It costs nothing to ask about a gear that shows, or once the job is over.
 fn Bench.ask_edda(edit self) {
   @message = words.eddas_answer(@repair, @selected)
   if @repair.look_at(@selected) is :hidden {
-    @notebook.pencil(@selected, Figure(@repair.train().gears[@selected].turn()))
+    gear = @repair.train().gears[@selected]
+    @notebook.pencil(@selected, Figure(gear.turn()))
+    @notebook.pencil_direction(@selected, gear.is_clockwise)
     if @repair.outcome() is :in_progress { @has_asked_edda = true }
   }
 }

@@ -74,6 +74,10 @@ fn draw_box(edit frame: Frame, column: Int, row: Int, bench: Bench, at: Size) {
   frame.put(column + 1, row + 1, "{gear.teeth} teeth".pad_start(8), styles.plain)
   if sight is :hidden {
     frame.put(column + 4, row, "▒▒▒▒▒", style)
+    if bench.notebook.is_clockwise(at) is some(is_clockwise) {
+      frame.put(column + 4, row, "{spin(is_clockwise)} ", styles.pencil)
+    }
+
     if bench.notebook.figure(at) is some(figure) {
       frame.put(column + 1, row + 2, "turn {figure}", styles.pencil)
     }
@@ -81,7 +85,7 @@ fn draw_box(edit frame: Frame, column: Int, row: Int, bench: Bench, at: Size) {
     frame.put(
       column + 4,
       row,
-      "{if gear.is_clockwise { "↻" } else { "↺" }} {pointer(gear, bench.repair.step)} ",
+      "{spin(gear.is_clockwise)} {pointer(gear, bench.repair.step)} ",
       style,
     )
     frame.put(column + 1, row + 2, "turn {gear.turn()}", style)
@@ -91,6 +95,10 @@ fn draw_box(edit frame: Frame, column: Int, row: Int, bench: Bench, at: Size) {
     and bench.repair.revealed_fault() is some(fault)
     and fault.damaged_tooth(bench.repair.train(), at) is not none
   if sight is :damaged(_, _) or was_missed { frame.put(column + 8, row, "X", styles.damage) }
+}
+
+fn spin(is_clockwise: Bool) -> Str {
+  if is_clockwise { "↻" } else { "↺" }
 }
 
 // Returns the arrow that's nearest to the way that the gear's first tooth points.

@@ -21,7 +21,7 @@ type Move =
 type Moves = List<Move> where it.size <= 24
 
 // These change nothing in the toy.
-const idle_keys = [" ", "e", "7", "\x7f", "\t", "??"]
+const idle_keys = [" ", "e", "7", "\x7f", "\t", "??", "d"]
 
 type Model {
   puzzle: Puzzle,

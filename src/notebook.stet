@@ -12,7 +12,11 @@ pub fn Gap.size(self) -> Int { @to - @from }
 // Her figure for the steps in a gear's turn, which may be wrong.
 pub type Figure = Int where 1 <= it <= 999
 
-pub type Notebook { pub readonly marks: List<Mark> = [], figures: Map<Size, Figure> = Map() }
+pub type Notebook {
+  pub readonly marks: List<Mark> = [],
+  figures: Map<Size, Figure> = Map(),
+  directions: Map<Size, Bool> = Map(),  // whether a gear turns clockwise as she cranks forward
+}
   // The tape would draw a mark that has neither direction as a click going back.
   claim every mark in @marks { mark.going_forward or mark.going_back }
   // The marks are in order, with one for each step, so each gap is between neighbors.
@@ -63,6 +67,17 @@ pub fn Notebook.figure(self, gear: Size) -> Figure? { @figures.get(gear) }
 // Writes a figure beside a gear, or rubs it out.
 pub fn Notebook.pencil(edit self, gear: Size, figure: Figure?) {
   if figure is some(number) { @figures[gear] = number } else { _ = @figures.swap_remove(gear) }
+}
+
+pub fn Notebook.is_clockwise(self, gear: Size) -> Bool? { @directions.get(gear) }
+
+// Draws a direction in a gear's box, or rubs it out.
+pub fn Notebook.pencil_direction(edit self, gear: Size, is_clockwise: Bool?) {
+  if is_clockwise is some(way) {
+    @directions[gear] = way
+  } else {
+    _ = @directions.swap_remove(gear)
+  }
 }
 
 test "marks stay in order, and a click that's marked both ways is one mark" {

@@ -1,6 +1,6 @@
 // A player for the tests of the screen. A Session runs the view with no terminal.
 import extra/term_ui as ui
-import extra/tui { Frame }
+import extra/tui { Frame, Style }
 import ./app { App }
 import ./puzzle { Puzzle }
 import ./repair { Repair }
@@ -29,6 +29,7 @@ pub const any_key = [
   "\x7f",
   "C",
   "K",
+  "d",
 ]
 
 pub data Player { app: App, session: ui.Session }
@@ -51,4 +52,10 @@ pub fn Player.press(edit self, keys: Str) -> Text { @frame_after(keys).text() }
 pub fn Player.reply_to(edit self, keys: Str) -> Text {
   screen = @press(keys)
   screen.lines()[21..23].map(line => line.trim()).join(" ").trim()
+}
+
+// Returns the style of the first place on the screen that has this text.
+pub fn Player.style_of(edit self, text: Str) -> Style? {
+  rows = @frame_after("").runs()
+  rows.flat_map(row => row).first_where(run => run.text.contains(text))?.style
 }

@@ -66,6 +66,7 @@ fn command_for(key: Key) -> Command? {
     :char(' ' | 'm') => :mark
     :char(digit) if digit is '0'..='9' => :type_digit(Int(digit) - Int('0'))
     :backspace | :delete => :rub_out
+    :char('d') => :next_direction
     :char('e') => :ask_edda
     :char('o') => :open_cover
     :char('r') => :replace_gear

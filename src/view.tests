@@ -4,6 +4,7 @@ import ./jobs
 import ./player { Player, any_key, down, left, playing, right, up }
 import ./puzzle { Puzzle }
 import ./samples { bent_puzzle, chipped_puzzle, job_count, puzzle_for, worn_puzzle }
+import ./styles
 import ./train { Train }
 import ./words { letter }
 import ./workshop
@@ -165,6 +166,22 @@ test "a pencilled figure is the player's own, right or wrong" {
   expect not player.press("\x7f").contains("turn 7")
   expect player.press("A5").contains("A is in plain sight")
   expect not player.app.bench.has_asked_edda
+}
+
+test "d pencils a hidden gear's direction, which Backspace leaves alone" {
+  var player = Player.new(App.new(3, 7))
+  expect player.reply_to("Ad") == "A is in plain sight, so its direction is already on the diagram."
+  expect player.press("D16d").contains("┗turn 16━┛")
+  screen = player.press("\x7f")
+  expect screen.contains("┏ D ↻ ▒▒▒┓") and screen.contains("┗━━━━━━━━┛")
+  expect player.press("d").contains("┏ D ↺ ▒▒▒┓")
+  expect player.press("d").contains("┏ D ▒▒▒▒▒┓")
+}
+
+test "a direction is in pencil, until an open cover shows the real one" {
+  var player = playing(chipped_puzzle())
+  expect player.press("Ddd").contains("┏ D ↺ ▒▒▒┓") and player.style_of("↺") == styles.pencil
+  expect player.press("o").contains("┏ D ↻ ↑ X┓")
 }
 
 test "Edda shows her working and pencils in the answer" {

@@ -43,6 +43,10 @@ pub fn no_need_to_pencil(gear: Size) -> Text {
   "{letter(gear)} is in plain sight, so its turn is already on the diagram."
 }
 
+pub fn no_need_for_direction(gear: Size) -> Text {
+  "{letter(gear)} is in plain sight, so its direction is already on the diagram."
+}
+
 // It's free to ask about a gear that shows, so that mustn't get a hidden gear's sum done too.
 pub fn eddas_answer(repair: Repair, at: Size) -> Text {
   train = repair.train()

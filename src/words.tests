@@ -91,6 +91,7 @@ test "Edda gives the model's turn and direction for every gear, and her sum is r
     expect screen.contains("Edda: “{letter(gear)} ")
     expect screen.contains(" {turns[gear]} steps. It turns clockwise as you crank {way}.”")
     expect player.app.bench.known_turn(gear) == turns[gear]
+    expect screen.contains("┏ {letter(gear)} {if speed > 0 { "↻" } else { "↺" }}")
     if gears[gear].drive is :mesh(driver, _) {
       if puzzle.windows.has(gear) and not puzzle.windows.has(driver) and not is_over {
         expect screen.contains("is in plain sight, and a turn takes {turns[gear]} steps.")
