@@ -312,5 +312,10 @@ fn Bench.crank(edit self, direction: Direction) {
   claim @is_stumbling == @repair.would_click(@repair.step, direction)
 
   @is_stumbling = @repair.crank(direction)
-  if @is_stumbling { @message = words.click(@repair.step, direction) }
+  if @is_stumbling {
+    @message = words.click(@repair.step, direction)
+  } else if not @repair.has_new_gear() {
+    // A new gear stops the click, so from then on a silence says nothing about the fault.
+    @notebook.note_silence(@repair.step, direction)
+  }
 }

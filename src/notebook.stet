@@ -1,8 +1,12 @@
-// What the player writes down: the clicks that she has marked, and her sums.
+// What the player writes down: the clicks that she has marked, the silences, and her sums.
+import ./fault { Direction }
 import ./repair { Click }
 
 // A click, and the directions in which it has been marked.
 pub data Mark { step: Int, going_forward: Bool = false, going_back: Bool = false }
+
+// A piece of evidence: what she heard when the crank arrived at this step, going this way.
+pub data Observation { step: Int, direction: Direction, is_click: Bool }
 
 // Two marks with none between them.
 pub data Gap { from: Int, to: Int }
@@ -14,6 +18,7 @@ pub type Figure = Int where 1 <= it <= 999
 
 pub type Notebook {
   pub readonly marks: List<Mark> = [],
+  silences: Set<(Int, Direction)> = Set(),
   figures: Map<Size, Figure> = Map(),
   directions: Map<Size, Bool> = Map(),  // whether a gear turns clockwise as she cranks forward
 }
@@ -45,6 +50,27 @@ pub fn Notebook.mark(edit self, click: Click) {
     :forward => @marks[at].going_forward = true
     :back => @marks[at].going_back = true
   }
+}
+
+pub fn Notebook.note_silence(edit self, step: Int, direction: Direction) {
+  @silences.add((step, direction))
+}
+
+// Returns each marked click and each silence, once.
+pub fn Notebook.evidence(self) -> List<Observation> {
+  var all = List<Observation>()
+  for (step, direction) in @silences { all.push(Observation { step, direction, is_click: false }) }
+  for Mark { step, going_forward, going_back } in @marks {
+    if going_forward {
+      all.push(Observation { step, direction: :forward, is_click: true })
+    }
+
+    if going_back {
+      all.push(Observation { step, direction: :back, is_click: true })
+    }
+  }
+
+  all
 }
 
 // Returns the gap that the crank is in or has just finished, or else the nearest one.

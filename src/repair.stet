@@ -173,6 +173,8 @@ pub fn Repair.has_hidden_damage(self) -> Bool {
   false
 }
 
+pub fn Repair.has_new_gear(self) -> Bool { @covers.has(:replaced) }
+
 // Turns the crank by one step, and returns whether the toy clicked. A worn tooth is silent once its
 // partner has been replaced.
 pub fn Repair.crank(edit self, direction: Direction) -> Bool {
@@ -183,7 +185,7 @@ pub fn Repair.crank(edit self, direction: Direction) -> Bool {
   claim @last_click == if result { some(Click { step: @step, direction }) } else { old @last_click }
 
   @step += direction.delta
-  clicks = not @covers.has(:replaced) and @puzzle.fault.clicks(@puzzle.train, @step, direction)
+  clicks = not @has_new_gear() and @puzzle.fault.clicks(@puzzle.train, @step, direction)
   if clicks { @last_click = Click { step: @step, direction } }
   clicks
 }
