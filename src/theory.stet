@@ -1,0 +1,103 @@
+// Tests a suspect against the evidence in the notebook.
+//
+// Nothing here is given the fault, and the train is only asked where its meshes are. Turns and
+// directions come from the player, so that the sums stay hers.
+import ./fault { Candidate, Direction }
+import ./notebook { Figure, Notebook, Observation }
+import ./train { Side, Train }
+
+// How the player believes that a gear moves as she cranks forward, as far as she has worked it out.
+pub data Belief { turn: Figure?, is_clockwise: Bool? }
+
+// Where a theory would click.
+pub data Pattern {
+  origin: Int,
+  period: Int,
+  quarters: List<Int>,  // of a period, from the origin to each click within it
+  only_going: Direction?,
+}
+
+pub type Verdict =
+  | needs_turn(gear: Size)
+  | needs_direction(gear: Size)
+  | between_steps
+  | needs_mark
+  | refuted(Pattern, Observation)
+  | fits(Pattern)
+
+pub fn Pattern.sounds_going(self, direction: Direction) -> Bool {
+  @only_going is none or @only_going == direction
+}
+
+// Returns the step that's this many quarters of a period from the origin.
+pub fn Pattern.step_at(self, quarter: Int) -> Int { @origin + quarter * @period / 4 }
+
+pub fn Pattern.clicks(self, step: Int, direction: Direction) -> Bool {
+  @sounds_going(direction)
+    and @quarters.any(quarter => (step - @step_at(quarter)).floor_mod(@period) == 0)
+}
+
+fn Pattern.disagrees_with(self, heard: Observation) -> Bool {
+  @clicks(heard.step, heard.direction) != heard.is_click
+}
+
+// `beliefs` has one entry for each gear.
+pub fn judge(train: Train, suspect: Candidate, beliefs: [Belief], notebook: Notebook) -> Verdict {
+  require suspect.is_on(train), beliefs.size == train.gears.size
+
+  partner_turn = if suspect.kind is :worn and train.gears[suspect.gear].drive is :mesh(driver, _) {
+    beliefs[driver].turn else return :needs_turn(driver)
+  } else {
+    1
+  }
+
+  turn = beliefs[suspect.gear].turn else return :needs_turn(suspect.gear)
+  only_going: Direction? = if suspect.kind is :bent {
+    is_clockwise = beliefs[suspect.gear].is_clockwise else return :needs_direction(suspect.gear)
+    if is_clockwise { :forward } else { :back }
+  } else {
+    none
+  }
+
+  period = turn * partner_turn / turn.gcd(partner_turn)
+  lineups = ways_to_line_up(train, suspect)
+  if lineups.any(quarters => quarters.any(quarter => quarter * period % 4 != 0)) {
+    return :between_steps
+  }
+
+  origin = notebook.marks.first()?.step else return :needs_mark
+  patterns = lineups.map(quarters => Pattern { origin, period, quarters, only_going })
+  weigh(patterns, notebook.evidence())
+}
+
+// The lowest mark could have come from any of a gear's meshes. Returns a pattern's quarters for
+// each of them.
+fn ways_to_line_up(train: Train, suspect: Candidate) -> List<List<Int>> {
+  require suspect.is_on(train)
+
+  if suspect.kind is :worn { return [[0]] }
+  meshes = Side.all.filter(side => train.has_mesh(suspect.gear, side))
+  if meshes.is_empty() { return [[]] }  // It would never click.
+  meshes.map(from => quarters_to_meshes(train, suspect.gear, from))
+}
+
+// This counts clockwise, whichever way the gear turns. Any choice of a box's sides is symmetric, so
+// counting the other way gives the same as starting from the mirrored mesh.
+fn quarters_to_meshes(train: Train, gear: Size, from: Side) -> List<Int> {
+  require gear < train.gears.size
+
+  [0, 1, 2, 3].filter(quarter => train.has_mesh(gear, Side.all[(Int(from) + quarter) % 4]))
+}
+
+// Gives the verdict on the pattern that does best.
+fn weigh(patterns: [Pattern], evidence: [Observation]) -> Verdict {
+  best = patterns.min_by(pattern => {
+    (evidence.count(heard => pattern.disagrees_with(heard)), pattern.quarters[..])
+  }) else panic("every suspect has a pattern")
+
+  objections = evidence.filter(heard => best.disagrees_with(heard))
+  match objections.min_by(heard => (heard.step, heard.direction is :back)) {
+    some(objection) => :refuted(best, objection)
+    none => :fits(best)
+  }
+}
