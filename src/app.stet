@@ -1,10 +1,11 @@
 // The state of the game, and what each of the player's commands does to it.
 import random { Rng }
-import ./fault { Direction }
+import ./fault { Candidate, Direction, Kind }
 import ./jobs { Job, JobNumber }
 import ./notebook { Figure, Notebook }
 import ./puzzle
 import ./repair { Click, Repair }
+import ./theory { Belief, Verdict }
 import ./words
 import ./workshop
 
@@ -18,6 +19,7 @@ pub type Command =
   | type_digit(Int)
   | rub_out
   | next_direction
+  | next_theory
   | ask_edda
   | open_cover
   | replace_gear
@@ -32,6 +34,7 @@ pub type Bench {
   pub readonly notebook: Notebook = Notebook.new(),
   pub readonly winding: Winding? = none,
   pub readonly selected: Size = 0,
+  pub readonly suspect: Candidate? = none,  // the theory that she's trying
   pub readonly is_stumbling: Bool = false,  // it clicked on the step that it last took
   pub readonly message: Text,
   pub readonly advice: Text = "",  // follows the message, until the next command
@@ -185,9 +188,23 @@ pub fn Bench.job(self) -> Job { jobs.job(@number) }
 
 // Returns the steps in a gear's turn as far as the player knows. She can count them if the gear
 // shows, and otherwise has only what's pencilled beside it.
-pub fn Bench.known_turn(self, gear: Size) -> Int? {
+pub fn Bench.known_turn(self, gear: Size) -> Figure? {
   if @repair.look_at(gear) is :hidden { return @notebook.figure(gear) }
-  @repair.train().gears[gear].turn()
+  Figure(@repair.train().gears[gear].turn())
+}
+
+// Returns whether a gear turns clockwise as far as she knows, in the same way.
+fn Bench.known_direction(self, gear: Size) -> Bool? {
+  if @repair.look_at(gear) is :hidden { return @notebook.is_clockwise(gear) }
+  @repair.train().gears[gear].is_clockwise
+}
+
+pub fn Bench.verdict_on(self, suspect: Candidate) -> Verdict {
+  beliefs = List.filled_by(@repair.gear_count(), gear => {
+    Belief { turn: @known_turn(gear), is_clockwise: @known_direction(gear) }
+  })
+
+  theory.judge(@repair.train(), suspect, beliefs, @notebook)
 }
 
 // A mended toy earns a star, another if no cover was wasted, and another if Edda did no sums.
@@ -214,11 +231,13 @@ pub fn Bench.apply(edit self, command: Command) {
     :type_digit(digit) => @type_digit(digit)
     :rub_out => @notebook.pencil(@selected, none)
     :next_direction => @next_direction()
+    :next_theory => @next_theory()
     :ask_edda => @ask_edda()
     :open_cover => @open_cover() catch refusal { @message = words.refused(refusal, @selected) }
     :replace_gear => @replace_gear() catch refusal { @message = words.refused(refusal, @selected) }
   }
 
+  if @repair.outcome() is not :in_progress { @suspect = none }
   @is_typing = command is :type_digit(_)
   @advice = if command is :open_cover | :replace_gear {
     words.advice(@repair, @selected)
@@ -277,6 +296,24 @@ fn Bench.next_direction(edit self) {
   }
 
   @notebook.pencil_direction(@selected, is_clockwise)
+}
+
+fn Bench.next_theory(edit self) {
+  if @repair.outcome() is not :in_progress {
+    @message = words.refused(:job_is_over, @selected)
+    return
+  }
+
+  so_far = if @suspect?.gear == @selected { @suspect?.kind } else { none }
+  next = kind_after(so_far).map(kind => Candidate { kind, gear: @selected })
+  @suspect = if next is some(suspect) and suspect.is_on(@repair.train()) { next } else { none }
+}
+
+table kind_after(kind: Kind?) -> Kind? {
+  none           => :chipped
+  some(:chipped) => :bent
+  some(:bent)    => :worn
+  some(:worn)    => none
 }
 
 // It costs nothing to ask about a gear that shows, or once the job is over.

@@ -30,6 +30,7 @@ pub const any_key = [
   "C",
   "K",
   "d",
+  "t",
 ]
 
 pub data Player { app: App, session: ui.Session }

@@ -1,6 +1,6 @@
 // What the screen shows, and what each key does.
 import extra/term_ui as ui
-import extra/tui { Frame, Key }
+import extra/tui { Frame, Key, Style }
 import ./app { App, Bench, Command }
 import ./close_up
 import ./diagram
@@ -8,6 +8,7 @@ import ./drummer
 import ./help
 import ./styles
 import ./tape
+import ./theory { Verdict }
 import ./words
 
 const width = 80
@@ -67,6 +68,7 @@ fn command_for(key: Key) -> Command? {
     :char(digit) if digit is '0'..='9' => :type_digit(Int(digit) - Int('0'))
     :backspace | :delete => :rub_out
     :char('d') => :next_direction
+    :char('t') => :next_theory
     :char('e') => :ask_edda
     :char('o') => :open_cover
     :char('r') => :replace_gear
@@ -97,6 +99,12 @@ fn draw_bench(edit frame: Frame, bench: Bench) {
     frame.put(1, 14, words.diagnosis(bench.repair.train(), fault), style)
   }
 
+  if bench.suspect is some(suspect) {
+    verdict = bench.verdict_on(suspect)
+    line = words.theory_line(bench.repair.train(), suspect, verdict)
+    frame.put(1, 14, line, verdict_style(verdict))
+  }
+
   beat = drummer.pose_at(bench.repair.step + bench.steps_marched)
   frame.put_frame(1, 3, diagram.draw(bench))
   frame.put_frame(diagram.width + 2, 3, close_up.draw(bench))
@@ -110,6 +118,19 @@ fn draw_bench(edit frame: Frame, bench: Bench) {
     frame.put_row(1, 21 + at, line)
   }
 
-  keys = if bench.repair.outcome() is :in_progress { "o open  r replace" } else { "n next toy" }
-  frame.put(1, 23, "←→ crank  f b wind  Space mark  ↑↓ gear  {keys}  ? help  q quit", styles.faint)
+  keys = if bench.repair.outcome() is :in_progress {
+    "t test  o open  r replace"
+  } else {
+    "n next toy"
+  }
+
+  frame.put(1, 23, "←→ crank  f b wind  m mark  ↑↓ gear  {keys}  ? help  q quit", styles.faint)
+}
+
+fn verdict_style(verdict: Verdict) -> Style {
+  match verdict {
+    :refuted(_, _) => styles.alarm
+    :fits(_) => styles.good
+    :needs_turn(_) | :needs_direction(_) | :between_steps | :needs_mark => styles.pencil
+  }
 }

@@ -1,9 +1,10 @@
 // What the café says to the player.
-import ./fault { Direction, Fault }
+import ./fault { Candidate, Direction, Fault }
 import ./jobs { Job }
-import ./notebook { Notebook }
+import ./notebook { Notebook, Observation }
 import ./repair { Refusal, Repair }
 import ./rhythm
+import ./theory { Verdict }
 import ./train { Train }
 
 pub fn letter(gear: Size) -> Char { Char(u8('A') + u8(gear)) }
@@ -92,6 +93,29 @@ pub fn turns(steps: Size, turn: Int) -> Text {
 
 expect [24, 48, 8, 56].map(steps => turns(steps, 24))
   == ["1 turn", "2 turns", "1/3 turn", "2 1/3 turns"]
+
+// Names a theory, and says how it stands.
+pub fn theory_line(train: Train, suspect: Candidate, standing: Verdict) -> Text {
+  gears = if suspect.kind is :worn and train.gears[suspect.gear].driver() is some(driver) {
+    "{letter(driver)} and {letter(suspect.gear)}"
+  } else {
+    "{letter(suspect.gear)}"
+  }
+
+  answer = match standing {
+    :needs_turn(gear) => "Pencil in {letter(gear)}'s turn first."
+    :needs_direction(gear) => "Pencil in {letter(gear)}'s direction first, with d."
+    :between_steps => "That turn puts a click between steps."
+    :needs_mark => "Mark a click first."
+    :refuted(_, Observation { step, direction, is_click }) => {
+      reason = if is_click { "it misses the click" } else { "he was silent" }
+      "No: {reason} at step {step}, going {direction.name}."
+    }
+    :fits(_) => "It fits so far."
+  }
+
+  "{gears} {suspect.kind.name}? {answer}"
+}
 
 pub fn refused(refusal: Refusal, gear: Size) -> Text {
   match refusal {

@@ -56,6 +56,13 @@ test "a click, and a full list of gaps, fit however far the crank has gone" {
   expect notebook.marks.all(mark => fits(marked(notebook, mark.step)))
 }
 
+test "the longest verdict fits its line, a trillion steps out" {
+  pattern = theory.Pattern { origin: 0, period: 1, quarters: [], only_going: none }
+  missed = Observation { step: -1_000_000_000_000, direction: :forward, is_click: true }
+  suspect = Candidate { kind: :worn, gear: 1 }
+  expect fits(theory_line(sample_train(), suspect, :refuted(pattern, missed)), lines: 1)
+}
+
 test "the set phrases fit" {
   for direction in Direction.all {
     expect fits(winding(direction)) and fits(no_click(direction, 180))
