@@ -1,6 +1,6 @@
 // Tries theories on the screen, as the player does.
 import ./app { App }
-import ./player { Player, playing }
+import ./player { Player, playing, right }
 import ./samples { bent_puzzle }
 import ./styles
 
@@ -18,15 +18,30 @@ fn Player.line_after(edit self, keys: Str) -> Text {
 
 fn Player.step(self) -> Int { @app.bench.repair.step }
 
+// Returns the steps at which the theory row has this symbol, on a tape with one step to a column.
+fn Player.steps_drawn(edit self, symbol: Char) -> List<Int> {
+  screen = @press("")
+  rows = screen.lines()
+  expect rows[16].starts_with(" clicks ") and rows[17].starts_with(" theory ")
+  crank = rows[20].char_list().find('▲') else panic("the crank is out of view")
+  var steps = List<Int>()
+  for column, char in rows[17].char_list() {
+    if char == symbol { steps.push(@step() + column - crank) }
+  }
+
+  steps
+}
+
 test "a theory asks for what it needs, costs nothing, and is put away when he's mended" {
   var player = begin(job: 1, seed: 42)
   expect player.line_after("Et") == "E chipped? Pencil in E's turn first."
   expect player.line_after("12") == "E chipped? Mark a click first."
   expect player.line_after("fm") == "E chipped? It fits so far." and player.step() == 3
+  expect player.steps_drawn('◆') == [-21, -9, 3, 15, 27] and player.style_of("◆") == styles.pencil
   expect player.press("or").contains("★★★")
   expect player.line_after("") == "E was chipped: 1 click in each turn of 12 steps."
   expect player.reply_to("t") == "This job is over. Press n for another toy."
-  expect not player.press("").contains("chipped?")
+  expect not player.press("").contains("chipped?") and not player.press("").contains("theory")
 }
 
 test "it's put away when the job is lost, too" {
@@ -43,6 +58,11 @@ test "a wrong figure is refuted by a mark or a silence, but not by an unmarked c
   expect player.line_after("m") == "E chipped? No: it misses the click at step 15, going forward."
   expect player.style_of("No:") == styles.alarm
   expect player.line_after("6") == "E chipped? No: he was silent at step 9, going forward."
+  expect player.steps_drawn('◆').has(21)
+
+  // A pencilled click neither trips him nor stops a wind.
+  var cranker = Player.new(player.app)
+  expect not cranker.press(right.repeat(6)).contains("CLICK!") and cranker.step() == 21
   _ = player.line_after("f")
   expect player.step() == 27
 }
@@ -50,9 +70,12 @@ test "a wrong figure is refuted by a mark or a silence, but not by an unmarked c
 test "a theory follows a limp, and stays while another gear is chosen" {
   var player = begin(job: 3, seed: 1)
   expect player.line_after("fmD28t") == "D chipped? It fits so far." and player.step() == 6
+  expect player.steps_drawn('◆') == [-15, 6, 13]
   expect player.line_after("f") == "D chipped? It fits so far." and player.step() == 27
+  expect player.steps_drawn('◆') == [-1, 6, 27, 34]
   expect player.line_after("mfm") == "D chipped? It fits so far." and player.step() == 34
   expect player.line_after("30") == "D chipped? That turn puts a click between steps."
+  expect player.press("").lines()[17] == ""
   expect player.line_after("B14") == "D chipped? That turn puts a click between steps."
   expect player.line_after("t") == "B chipped? No: he was silent at step 13, going forward."
 }
@@ -64,9 +87,9 @@ test "a bent tooth goes by the pencilled direction, her own or Edda's" {
   expect player.app.bench.notebook.marks.map(mark => mark.step) == [161, 177]
   expect player.line_after("t") == "B bent? Pencil in B's direction first, with d."
   expect player.line_after("d") == "B bent? No: he was silent at step 1, going forward."
-  expect player.press("").contains("┏ B ↻")
+  expect player.press("").contains("┏ B ↻") and player.steps_drawn('►') == [145, 161, 177, 193]
   expect player.line_after(key) == "B bent? It fits so far."
-  expect player.press("").contains("┏ B ↺")
+  expect player.press("").contains("┏ B ↺") and player.steps_drawn('◄') == [145, 161, 177, 193]
   expect player.press("or").contains(stars)
 }
 

@@ -4,10 +4,11 @@ import extra/tui { Frame, Style }
 import ./app { Bench }
 import ./notebook { Mark }
 import ./styles
+import ./theory { Pattern }
 import ./words
 
 pub const width = 78
-pub const height = 5
+pub const height = 6
 
 // The tape runs between a label on its left and a note on its right.
 const label_width = 8
@@ -41,27 +42,37 @@ fn Window.has_beat(self, column: Int, origin: Int, period: Int) -> Bool {
 
 pub fn draw(bench: Bench) -> Frame {
   window = window_for(bench)
+
+  // A theory keeps its row even with nothing to draw, so the tape stays still as a figure is typed.
+  ruler_row = if bench.suspect is none { 2 } else { 3 }
+  crank_row = ruler_row + 2
   var frame = Frame.new((width, height)), strip = Frame.new((length, height))
   frame.put(0, 0, "gaps", styles.faint)
   frame.put(0, 1, "clicks", styles.faint)
-  frame.put(0, 4, "crank", styles.faint)
+  frame.put(0, crank_row, "crank", styles.faint)
   draw_marks(edit strip, window, bench.notebook.marks)
   for column in 0..length {
     if window.has_beat(column, 0, 5 * window.steps_per_column) {
-      strip.put(column, 4, "·", styles.faint)
+      strip.put(column, crank_row, "·", styles.faint)
     }
   }
 
-  strip.put(window.column(bench.repair.step), 4, "▲", styles.strong)
-  frame.put(note_column, 4, "step {bench.repair.step}", styles.strong)
+  strip.put(window.column(bench.repair.step), crank_row, "▲", styles.strong)
+  frame.put(note_column, crank_row, "step {bench.repair.step}", styles.strong)
   if bench.notebook.gap_at(bench.repair.step) is some(gap) {
     frame.put(note_column, 1, "gap of {gap.size()}", styles.strong)
   }
 
+  if bench.suspect is some(suspect)
+      and bench.verdict_on(suspect) is :refuted(pattern, _) | :fits(pattern) {
+    frame.put(0, 2, "theory", styles.faint)
+    draw_theory(edit strip, window, pattern)
+  }
+
   // A gear and its driver are the two that could be a worn pair.
-  draw_ruler(edit frame, edit strip, 2, window, bench, bench.selected)
+  draw_ruler(edit frame, edit strip, ruler_row, window, bench, bench.selected)
   if bench.repair.train().gears[bench.selected].driver() is some(driver) {
-    draw_ruler(edit frame, edit strip, 3, window, bench, driver)
+    draw_ruler(edit frame, edit strip, ruler_row + 1, window, bench, driver)
   }
 
   frame.put_frame(label_width, 0, strip)
@@ -81,6 +92,18 @@ fn draw_marks(edit strip: Frame, window: Window, marks: [Mark]) {
     size = "{mark.step - marks[at - 1].step}"
     if end - start > size.size {
       strip.put((start + end + 1 - size.size) / 2, 0, size, styles.strong)
+    }
+  }
+}
+
+fn draw_theory(edit strip: Frame, window: Window, pattern: Pattern) {
+  strip.put(0, 2, "─".repeat(length), styles.faint)
+  click = symbol(pattern.sounds_going(:forward), pattern.sounds_going(:back))
+  for quarter in pattern.quarters {
+    for column in 0..length {
+      if window.has_beat(column, pattern.step_at(quarter), pattern.period) {
+        strip.put(column, 2, click, styles.pencil)
+      }
     }
   }
 }

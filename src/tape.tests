@@ -110,3 +110,25 @@ test "the notes are exact and whole, whatever the gap and figure" (clicks: Click
 
   expect steps == gap
 }
+
+type FewClicks = Int where 1 <= it <= 100
+
+test "at any scale, a theory's row has its clicks, and the other rows stay as they were" (
+  clicks: FewClicks,
+  figure: Figure,
+) {
+  var game = game_with_gap(clicks, figure)
+  before = draw(game.bench).runs()
+  game.apply(:next_theory)
+  after = draw(game.bench).runs()
+  expect after[..2] == before[..2] and after[3..] == before[2..5]
+
+  // D has one mesh, and the crank is on the lowest mark.
+  window = window_for(game.bench)
+  var expected = List.filled(length, "─")
+  for step in window.first_step..window.first_step + length * window.steps_per_column {
+    if (step - game.bench.repair.step) % figure == 0 { expected[window.column(step)] = "◆" }
+  }
+
+  expect draw(game.bench).text().lines()[2] == "theory  {expected.join("")}"
+}
