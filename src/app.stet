@@ -1,6 +1,7 @@
 // The state of the game, and what each of the player's commands does to it.
 import random { Rng }
 import ./fault { Candidate, Direction, Kind }
+import ./help
 import ./jobs { Job, JobNumber }
 import ./notebook { Figure, Notebook }
 import ./puzzle
@@ -103,7 +104,7 @@ pub type App {
   rng: Rng,
   pub readonly bench: Bench,
   earlier_stars: Size = 0,
-  pub is_help_open: Bool = false,
+  pub help_page: help.Page? = none,
 }
   claim every method except [apply, tick, next_toy] { @bench.repair.step == old @bench.repair.step }
   claim every method except [apply, next_toy] { @bench.repair.has_same_covers(old @bench.repair) }

@@ -67,7 +67,7 @@ test "no gear gives its fault away, whatever is asked of it" {
     .filled_by(puzzle.train.gears.size, gear => "{letter(gear)}")
     .flat_map(name => [name, "r", "7", "\x7f", "e"])
   for other in others {
-    expect stay_alike(puzzle, other, keys + ["n", "?", " ", " "])
+    expect stay_alike(puzzle, other, keys + ["n", "?", " ", " ", " "])
   }
 }
 

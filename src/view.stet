@@ -25,7 +25,7 @@ pub fn show(edit app: App) {
       frame.put_frame((frame.columns - width) / 2, (frame.rows - height) / 2, draw_screen(app))
     })
 
-    if app.is_help_open { close_help_at_any_key(edit app) } else { handle_bench(edit app) }
+    if app.help_page is none { handle_bench(edit app) } else { handle_help(edit app) }
   })
 }
 
@@ -37,10 +37,10 @@ fn ask_for_room() {
 }
 
 // Ctrl-C and Ctrl-Z keep their usual jobs.
-fn close_help_at_any_key(edit app: App) {
+fn handle_help(edit app: App) {
   ui.intercept_keys(event => {
-    if event is not :key(_, :plain) { return false }
-    app.is_help_open = false
+    :key(key, :plain) = event else return false
+    app.help_page = if app.help_page == :basics and key is :char(' ') { :theories } else { none }
     true
   })
 }
@@ -49,7 +49,7 @@ fn handle_bench(edit app: App) {
   if app.bench.winding is not none and ui.every("wind", winding_beat) { app.tick() }
   if app.bench.repair.outcome() is :mended and ui.every("march", marching_beat) { app.march() }
   if ui.is_pressed(:char('n')) { app.next_toy() }
-  if ui.is_pressed(:char('?')) { app.is_help_open = true }
+  if ui.is_pressed(:char('?')) { app.help_page = :basics }
   if ui.is_pressed(:char('q')) { ui.quit() }
   ui.intercept_keys(event => {
     :key(key, :plain) = event else return false
@@ -86,7 +86,12 @@ fn draw_screen(app: App) -> Frame {
     + "Covers to open: {repair.covers_left()} of {repair.covers_allowed()} "
   frame.put(0, 0, status.pad_start(width), styles.banner)
   frame.put(1, 0, "The Click in the Clockwork", styles.banner)
-  if app.is_help_open { help.draw(edit frame) } else { draw_bench(edit frame, app.bench) }
+  if app.help_page is some(page) {
+    help.draw(edit frame, page)
+  } else {
+    draw_bench(edit frame, app.bench)
+  }
+
   frame
 }
 

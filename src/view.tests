@@ -254,9 +254,19 @@ test "a lost job shows the damage, earns nothing and is tried again" {
 test "? shows the help, and the key that closes it does nothing else" {
   var player = playing(chipped_puzzle())
   expect player.press("D?").contains("and limps if it's a corner.")
-  expect player.press("o").contains("Covers to open: 2 of 2") and not player.app.is_help_open
+  expect player.press("o").contains("Covers to open: 2 of 2") and player.app.help_page is none
   _ = player.press("?\x03")
   expect player.session.has_quit()
+}
+
+test "Space turns to the help on theories, and any key closes that" {
+  var player = playing(chipped_puzzle())
+  bench = player.press("D")
+  expect player.press("?").contains("t tests a theory on a gear, and d pencils in its direction.")
+  screen = player.press(" ")
+  expect screen.contains("t steps the chosen gear through chipped, bent, worn with its driver\n")
+  expect screen.contains("d steps a hidden gear through ↻, ↺ and blank: the way that it turns\n")
+  expect player.press(each(" ", "o", "t")) == bench
 }
 
 test "the help says when Edda costs a star" {
