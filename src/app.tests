@@ -1,5 +1,7 @@
+import ./fault { candidates }
+import ./model
 import ./notebook { Observation }
-import ./samples { worn_puzzle }
+import ./samples { job_count, puzzle_for, worn_puzzle }
 
 fn Bench.apply_all(edit self, commands: [Command]) {
   for command in commands { @apply(command) }
@@ -32,4 +34,61 @@ test "a new gear keeps the earlier silences, and adds no more" {
   bench.apply_all([:select(1), :open_cover, :select(2), :open_cover, :crank(:forward)])
   bench.apply_all([:replace_gear, :crank(:forward), :crank(:back)])
   expect bench.notebook.evidence() == [silence(1, :forward)]
+}
+
+// Pencils in the model's turn and direction for every gear.
+fn Bench.do_the_sums(edit self) {
+  for gear, speed in model.speeds(@repair.train()) {
+    @apply_all([:select(gear), :next_direction])
+    if speed < 0 { @apply(:next_direction) }
+    for digit in "{model.full_turn / speed.abs()}".bytes {
+      @apply(:type_digit(Int(digit) - Int('0')))
+    }
+  }
+}
+
+// Cranks this many steps, which may be negative.
+fn Bench.listen(edit self, steps: Int, marks_clicks: Bool = true) {
+  for _ in 0..steps.abs() {
+    @apply(:crank(if steps > 0 { :forward } else { :back }))
+    if marks_clicks and @is_stumbling { @apply(:mark) }
+  }
+}
+
+type Stretches = List<(i8, Bool)> where it.size <= 12
+
+test "the real fault fits, however she cranks and marks, and even half mended" (
+  seed: u32,
+  before_opening: Stretches,
+  after_opening: Stretches,
+) {
+  toy = puzzle_for(seed, 1 + seed % job_count)
+  culprit = toy.fault.candidate
+  var bench = Bench.new(1, Repair.new(toy))
+  bench.do_the_sums()
+  for stretches in [before_opening, after_opening] {
+    for (steps, marks_clicks) in stretches {
+      bench.listen(steps, marks_clicks)
+      if bench.notebook.marks.is_empty() {
+        expect bench.verdict_on(culprit) is :needs_mark
+      } else {
+        expect bench.verdict_on(culprit) is :fits(_)
+      }
+    }
+
+    bench.apply_all([:select(culprit.gear), :open_cover])
+    if culprit.kind is :worn and toy.train.gears[culprit.gear].driver() is some(driver) {
+      bench.apply_all([:select(driver), :open_cover, :replace_gear, :mark])
+    }
+  }
+}
+
+test "360 steps there and back leave only the real fault fitting" (seed: u32, start: i8) {
+  toy = puzzle_for(seed, 1 + seed % job_count)
+  var bench = Bench.new(1, Repair.new(toy))
+  bench.do_the_sums()
+  bench.listen(start, marks_clicks: false)
+  for steps in [360, -360] { bench.listen(steps) }
+  expect candidates(toy.train).filter(suspect => bench.verdict_on(suspect) is :fits(_))
+    == [toy.fault.candidate]
 }

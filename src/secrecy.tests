@@ -71,6 +71,17 @@ test "no gear gives its fault away, whatever is asked of it" {
   }
 }
 
+test "no theory gives the fault away, if the evidence is the same" {
+  fault = Candidate { kind: each(:chipped, :bent), gear: 4 }.engaged_at(sample_train(), 24)
+    else panic("no tooth")
+  other = Puzzle.offer(sample_train(), fault, [0], 2)
+
+  // Every theory is tried with no pencil, with a wrong one and with Edda's.
+  pencil: List<Text> = each([], ["8", "d"], ["e"])
+  keys = ["A", "B", "C", "D", "E"].flat_map(name => ["{name}"] + pencil + ["t", "t", "t"])
+  expect stay_alike(chipped_puzzle(), other, ["f", " "] + keys)
+}
+
 test "a sound gear that's uncovered tells nothing of the others" {
   puzzle = puzzle_for(0, each(5..=job_count))
   gears = List.filled_by(puzzle.train.gears.size, gear => Size(gear))
