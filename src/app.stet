@@ -1,4 +1,6 @@
 // The state of the game, and what each of the player's commands does to it.
+part app_rules
+
 import random { Rng }
 import ./fault { Candidate, Direction, Kind }
 import ./help
@@ -52,12 +54,17 @@ pub type Bench {
     @repair.has_same_covers(old @repair)
   }
   claim @selected < @repair.gear_count()
+  claim if @suspect is some(suspect) { suspect.is_on(@repair.train()) }
   // Every stumble that's shown, and every mark on the tape, is a click that the fault makes.
   claim if @is_stumbling {
     @repair.last_click is some(click) and click.step == @repair.step
   }
   claim every click: Click {
     if @notebook.has_marked(click) { @repair.is_real(click) }
+  }
+  // And the fault makes none at a silence that counts as evidence.
+  claim every click: Click {
+    if @notebook.has_silence(click.step, click.direction) { not @repair.is_real(click) }
   }
   // The steps that a winding has counted were all silent.
   claim if @winding is some(winding) {
@@ -82,10 +89,14 @@ spec fn has_obeyed(before: Bench, command: Command, after: Bench) -> Bool {
   has_cranked and has_worked and after.winding == winding
 }
 
-// The crank has gone one step, and he stumbles just if the toy clicks there.
+// The crank has gone one step, and he stumbles just if the toy clicks there. A silence is noted
+// unless a gear is new.
 spec fn has_stepped(before: Bench, direction: Direction, after: Bench) -> Bool {
   after.repair.step == before.repair.step + direction.delta
     and after.is_stumbling == after.repair.would_click(after.repair.step, direction)
+    and (after.is_stumbling
+      or after.repair.has_new_gear()
+      or after.notebook.has_silence(after.repair.step, direction))
 }
 
 // A winding takes one step and counts it. It stops at a click, and otherwise only if he'd never
@@ -201,6 +212,8 @@ fn Bench.known_direction(self, gear: Size) -> Bool? {
 }
 
 pub fn Bench.verdict_on(self, suspect: Candidate) -> Verdict {
+  require suspect.is_on(@repair.train())
+
   beliefs = List.filled_by(@repair.gear_count(), gear => {
     Belief { turn: @known_turn(gear), is_clockwise: @known_direction(gear) }
   })

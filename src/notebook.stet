@@ -39,6 +39,15 @@ pub spec fn Notebook.has_marked(self, click: Click) -> Bool {
   any mark in @marks { mark.records(click) }
 }
 
+pub spec fn Notebook.has_silence(self, step: Int, direction: Direction) -> Bool {
+  any silence in @silences { silence.0 == step and silence.1 == direction }
+}
+
+pub spec fn Notebook.has_observed(self, heard: Observation) -> Bool {
+  Observation { step, direction, is_click } = heard
+  if is_click { @has_marked(Click { step, direction }) } else { @has_silence(step, direction) }
+}
+
 pub fn Notebook.mark(edit self, click: Click) {
   claim every other: Click {
     @has_marked(other) == (other == click or (old self).has_marked(other))
@@ -58,6 +67,8 @@ pub fn Notebook.note_silence(edit self, step: Int, direction: Direction) {
 
 // Returns each marked click and each silence, once.
 pub fn Notebook.evidence(self) -> List<Observation> {
+  claim every heard: Observation { result.has(heard) == @has_observed(heard) }
+
   var all = List<Observation>()
   for (step, direction) in @silences { all.push(Observation { step, direction, is_click: false }) }
   for Mark { step, going_forward, going_back } in @marks {
