@@ -23,3 +23,49 @@ pub proof fn common_multiple(a: Int, b: Int, factor: Int) {
 
   prove multiple == a * (b / factor)
 }
+
+// Dividing it by the greatest common factor leaves a number that divides all their multiples.
+pub proof fn least_common_multiple(a: Int, b: Int, n: Int) {
+  require a > 0, b > 0, a * b <= Int.max_value()
+
+  spec least = a * b / a.gcd(b)
+  claim divides(least, n) == (divides(a, n) and divides(b, n))
+
+  common_multiple(a, b, a.gcd(b))
+  rest = n.floor_mod(least)
+  remainder_keeps_factor(a, least, n)
+  remainder_keeps_factor(b, least, n)
+
+  // A remainder would lead to a smaller common multiple, and so to a greater common factor.
+  if divides(a, n) and divides(b, n) and rest > 0 {
+    smaller = rest.gcd(least)
+    prove divides(a, smaller) and divides(b, smaller)
+    prove smaller <= rest
+    times = least / smaller
+    prove least == times * smaller and times > 1
+    prove a * b == least * a.gcd(b)
+    greater = times * a.gcd(b)
+    prove a * b == greater * smaller
+    cofactor_divides(a, b, greater, smaller)
+    cofactor_divides(b, a, greater, smaller)
+    prove a.gcd(b) % greater == 0
+    prove greater > a.gcd(b)
+  }
+}
+
+proof fn remainder_keeps_factor(factor: Int, multiple: Int, n: Int) {
+  require multiple > 0, divides(factor, multiple)
+
+  claim divides(factor, n.floor_mod(multiple)) == divides(factor, n)
+
+  times = n.floor_div(multiple) * (multiple / factor)
+  prove n == n.floor_mod(multiple) + times * factor
+}
+
+proof fn cofactor_divides(a: Int, b: Int, cofactor: Int, multiple: Int) {
+  require cofactor > 0, divides(b, multiple), a * b == cofactor * multiple
+
+  claim divides(cofactor, a)
+
+  prove a == cofactor * multiple.floor_div(b)
+}

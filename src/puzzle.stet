@@ -13,6 +13,7 @@ pub type Puzzle {
   pub readonly covers_allowed: Size,
 }
   claim @fault.is_on(@train)
+  claim @train.is_square()
   claim @covers_allowed >= damaged_count(@fault)
   claim rhythm.cycle(@train, @fault.candidate) <= max_cycle
   claim any step in 0..max_cycle { @fault.is_in_mesh(@train, step) }
@@ -20,7 +21,14 @@ pub type Puzzle {
   // No damage shows through a window.
   claim every gear in @windows { @fault.damaged_tooth(@train, gear) is none }
 
-pub type Unfair = no_such_teeth | silent | too_slow | mistakable | in_plain_sight | too_few_covers
+pub type Unfair =
+  | no_such_teeth
+  | skewed_mesh
+  | silent
+  | too_slow
+  | mistakable
+  | in_plain_sight
+  | too_few_covers
 
 // Returns how many gears a fault damages.
 fn damaged_count(fault: Fault) -> Int {
@@ -41,6 +49,7 @@ pub fn Puzzle.offer(
   }
 
   if not fault.is_on(train) { fail Unfair.no_such_teeth }
+  if train.has_skewed_mesh() { fail Unfair.skewed_mesh }
   if covers_allowed < damaged_count(fault) { fail Unfair.too_few_covers }
   if windows.any(gear => fault.damaged_tooth(train, gear) is not none) {
     fail Unfair.in_plain_sight

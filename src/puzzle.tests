@@ -42,3 +42,10 @@ test "a rhythm of 180 steps is offered, and one of 182 isn't" {
     expect Puzzle.offer(train, fault, [], 2) fails :too_slow
   }
 }
+
+test "a corner that isn't a quarter turn isn't offered, since the true theory wouldn't fit" {
+  var train = Train.new(12)
+  train.add_meshed(0, :right, 10)
+  train.add_meshed(1, :bottom, 16)
+  expect Puzzle.offer(train, fault_of(:chipped, 1), [], 2) fails :skewed_mesh
+}

@@ -88,6 +88,8 @@ spec fn Repair.has_changed_in_play(self, before: Repair, gear: Size, cover: Cove
   }
 }
 
+pub spec fn Repair.toy(self) -> Puzzle { @puzzle }
+
 // Whether the toy's fault makes this click.
 pub spec fn Repair.is_real(self, click: Click) -> Bool {
   @puzzle.fault.is_heard(@puzzle.train, click.step, click.direction)

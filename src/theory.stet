@@ -2,17 +2,22 @@
 //
 // Nothing here is given the fault, and the train is only asked where its meshes are. Turns and
 // directions come from the player, so that the sums stay hers.
-import ./fault { Candidate, Direction }
+part theory_rules
+
+import ./fault { Candidate, Direction, Fault }
+import ./multiples { divides }
 import ./notebook { Figure, Notebook, Observation }
-import ./train { Side, Train }
+import ./train { Gear, Side, Train, opposite }
 
 // How the player believes that a gear moves as she cranks forward, as far as she has worked it out.
 pub data Belief { turn: Figure?, is_clockwise: Bool? }
 
+pub type Period = Int where it >= 1
+
 // Where a theory would click.
 pub data Pattern {
   origin: Int,
-  period: Int,
+  period: Period,
   quarters: List<Int>,  // of a period, from the origin to each click within it
   only_going: Direction?,
 }
@@ -32,7 +37,17 @@ pub fn Pattern.sounds_going(self, direction: Direction) -> Bool {
 // Returns the step that's this many quarters of a period from the origin.
 pub fn Pattern.step_at(self, quarter: Int) -> Int { @origin + quarter * @period / 4 }
 
-pub fn Pattern.clicks(self, step: Int, direction: Direction) -> Bool {
+spec fn Pattern.falls_on(self, step: Int) -> Bool {
+  any quarter in @quarters { divides(@period, step - @origin - quarter * @period / 4) }
+}
+
+spec fn Pattern.agrees_with(self, heard: Observation) -> Bool {
+  heard.is_click == (@sounds_going(heard.direction) and @falls_on(heard.step))
+}
+
+fn Pattern.clicks(self, step: Int, direction: Direction) -> Bool {
+  claim result == (@sounds_going(direction) and @falls_on(step))
+
   @sounds_going(direction)
     and @quarters.any(quarter => (step - @step_at(quarter)).floor_mod(@period) == 0)
 }
@@ -44,6 +59,17 @@ fn Pattern.disagrees_with(self, heard: Observation) -> Bool {
 // `beliefs` has one entry for each gear.
 pub fn judge(train: Train, suspect: Candidate, beliefs: [Belief], notebook: Notebook) -> Verdict {
   require suspect.is_on(train), beliefs.size == train.gears.size
+
+  // The real fault is never told "No".
+  claim every fault: Fault {
+    if fault.candidate == suspect
+        and is_right(train, suspect, beliefs)
+        and train.is_square()
+        and fault.is_on(train)
+        and explains(train, fault, 0, notebook) {
+      if notebook.marks.is_empty() { result is :needs_mark } else { result is :fits(_) }
+    }
+  }
 
   partner_turn = if suspect.kind is :worn and train.gears[suspect.gear].drive is :mesh(driver, _) {
     beliefs[driver].turn else return :needs_turn(driver)
@@ -61,12 +87,15 @@ pub fn judge(train: Train, suspect: Candidate, beliefs: [Belief], notebook: Note
 
   period = turn * partner_turn / turn.gcd(partner_turn)
   lineups = ways_to_line_up(train, suspect)
+  proof gaps_are_whole(train, suspect, lineups, period)
   if lineups.any(quarters => quarters.any(quarter => quarter * period % 4 != 0)) {
     return :between_steps
   }
 
   origin = notebook.marks.first()?.step else return :needs_mark
   patterns = lineups.map(quarters => Pattern { origin, period, quarters, only_going })
+  prove if is_right(train, suspect, beliefs) { are_true_to(train, suspect, origin, patterns) }
+  proof the_truth_has_a_pattern(train, suspect, notebook, patterns)
   weigh(patterns, notebook.evidence())
 }
 
@@ -74,6 +103,8 @@ pub fn judge(train: Train, suspect: Candidate, beliefs: [Belief], notebook: Note
 // each of them.
 fn ways_to_line_up(train: Train, suspect: Candidate) -> List<List<Int>> {
   require suspect.is_on(train)
+
+  claim are_lineups(train, suspect, result)
 
   if suspect.kind is :worn { return [[0]] }
   meshes = Side.all.filter(side => train.has_mesh(suspect.gear, side))
@@ -86,11 +117,17 @@ fn ways_to_line_up(train: Train, suspect: Candidate) -> List<List<Int>> {
 fn quarters_to_meshes(train: Train, gear: Size, from: Side) -> List<Int> {
   require gear < train.gears.size
 
-  [0, 1, 2, 3].filter(quarter => train.has_mesh(gear, Side.all[(Int(from) + quarter) % 4]))
+  claim lists_meshes(train, gear, from, result)
+
+  [0, 1, 2, 3].filter(quarter => train.has_mesh(gear, from.turned(quarter)))
 }
 
 // Gives the verdict on the pattern that does best.
 fn weigh(patterns: [Pattern], evidence: [Observation]) -> Verdict {
+  claim (result is :fits(_)) == any pattern in patterns {
+    every heard in evidence { pattern.agrees_with(heard) }
+  }
+
   best = patterns.min_by(pattern => {
     (evidence.count(heard => pattern.disagrees_with(heard)), pattern.quarters[..])
   }) else panic("every suspect has a pattern")

@@ -28,6 +28,13 @@ pub table opposite(side: Side) -> Side {
   :left   => :right
 }
 
+// Returns the side that's this many quarter turns clockwise from this one.
+pub fn Side.turned(self, quarters: Int) -> Side {
+  claim Int(result) == (Int(self) + quarters).floor_mod(4)
+
+  Side.all[(Int(self) + quarters.floor_mod(4)) % 4]
+}
+
 // What turns a gear. The side is the one that faces its driver.
 pub type Drive = crank | mesh(driver: Size, side: Side) | shaft(driver: Size, side: Side)
 
@@ -133,6 +140,38 @@ pub fn Train.has_mesh(self, gear: Size, side: Side) -> Bool {
 
   @gears[gear].drive is :mesh(_, facing) and facing == side
     or @gears.any(other => other.drive == :mesh(gear, opposite(side)))
+}
+
+// Whether a whole number of teeth lies between any two of a gear's meshes. Each side is then
+// exactly a quarter turn from the next, as a theory takes it to be.
+pub spec fn Train.has_square_meshes(self, gear: Size) -> Bool {
+  require gear < @gears.size
+
+  every from: Side {
+    every to: Side {
+      if @has_mesh(gear, from) and @has_mesh(gear, to) {
+        (Int(to) - Int(from)) * @gears[gear].teeth % 4 == 0
+      }
+    }
+  }
+}
+
+pub spec fn Train.is_square(self) -> Bool {
+  every gear in 0..@gears.size { @has_square_meshes(gear) }
+}
+
+pub fn Train.has_skewed_mesh(self) -> Bool {
+  claim result == not @is_square()
+
+  for at, gear in @gears {
+    is_skewed = Side.all.any(from => Side.all.any(to => {
+      (Int(to) - Int(from)) * gear.teeth % 4 != 0 and @has_mesh(at, from) and @has_mesh(at, to)
+    }))
+
+    if is_skewed { return true }
+  }
+
+  false
 }
 
 // A step forward moves a gear on by one place in its turn, and a step back moves it back by one.
