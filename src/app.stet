@@ -2,10 +2,11 @@
 part app_rules
 
 import random { Rng }
-import ./fault { Candidate, Direction, Kind }
+import ./fairness
+import ./fault { Candidate, Direction, Fault, Kind }
 import ./help
 import ./jobs { Job, JobNumber }
-import ./notebook { Figure, Notebook }
+import ./notebook { Figure, Notebook, Observation }
 import ./puzzle
 import ./repair { Click, Repair }
 import ./theory { Belief, Verdict }
@@ -65,6 +66,12 @@ pub type Bench {
   // And the fault makes none at a silence that counts as evidence.
   claim every click: Click {
     if @notebook.has_silence(click.step, click.direction) { not @repair.is_real(click) }
+  }
+  // No evidence is ever lost.
+  claim every method {
+    every heard: Observation {
+      if (old @notebook).has_observed(heard) { @notebook.has_observed(heard) }
+    }
   }
   // The steps that a winding has counted were all silent.
   claim if @winding is some(winding) {

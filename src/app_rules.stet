@@ -33,6 +33,55 @@ pub proof fn the_real_fault_fits(bench: Bench) {
   prove theory.explains(bench.repair.train(), bench.repair.toy().fault, 0, bench.notebook)
 }
 
+// Whether she has a mark or a silence, each way, for the 360 steps that begin at `begin`.
+spec fn Bench.has_listened_from(self, begin: Int) -> Bool {
+  every step in begin..begin + 360 {
+    every direction: Direction {
+      any heard: Observation {
+        heard.step == step and heard.direction == direction and @notebook.has_observed(heard)
+      }
+    }
+  }
+}
+
+pub proof fn no_other_theory_fits(bench: Bench, suspect: Candidate, begin: Int) {
+  require suspect.is_on(bench.repair.train()), suspect != bench.repair.toy().fault.candidate
+  require bench.has_right_sums(suspect), bench.has_listened_from(begin)
+
+  claim if bench.verdict_on(suspect) returns verdict { verdict is not :fits(_) }
+
+  if bench.notebook.marks.first() is some(lowest) {
+    prove every rival: Fault {
+      if rival.candidate == suspect and rival.is_on(bench.repair.train()) {
+        not theory.explains(bench.repair.train(), rival, -lowest.step, bench.notebook)
+      }
+    } by {
+      no_rival_explains(bench, rival, -lowest.step, begin)
+    }
+  }
+}
+
+proof fn no_rival_explains(bench: Bench, rival: Fault, head_start: Int, begin: Int) {
+  require rival.is_on(bench.repair.train()), rival.candidate != bench.repair.toy().fault.candidate
+  require bench.has_listened_from(begin)
+
+  claim not theory.explains(bench.repair.train(), rival, head_start, bench.notebook)
+
+  toy = bench.repair.toy()
+  fairness.no_rival_sounds_alike(toy, rival, head_start, begin)
+  if theory.explains(toy.train, rival, head_start, bench.notebook) {
+    prove every step in begin..begin + 360 {
+      every direction: Direction {
+        toy.fault.is_heard(toy.train, step, direction)
+          == rival.is_heard(toy.train, step + head_start, direction)
+      }
+    } by {
+      is_click = bench.repair.is_real(Click { step, direction })
+      prove bench.notebook.has_observed(Observation { step, direction, is_click })
+    }
+  }
+}
+
 // Nothing is assumed of the two toys' faults.
 pub proof fn a_theory_never_peeks(one: Bench, other: Bench, suspect: Candidate) {
   require one.repair.train() == other.repair.train(), suspect.is_on(one.repair.train())

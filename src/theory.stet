@@ -71,6 +71,11 @@ pub fn judge(train: Train, suspect: Candidate, beliefs: [Belief], notebook: Note
     }
   }
 
+  // A theory fits only if its candidate, on some teeth, would have made just what she heard.
+  claim if result is :fits(_) and is_right(train, suspect, beliefs) and train.is_square() {
+    could_explain(train, suspect, notebook)
+  }
+
   partner_turn = if suspect.kind is :worn and train.gears[suspect.gear].drive is :mesh(driver, _) {
     beliefs[driver].turn else return :needs_turn(driver)
   } else {
@@ -96,6 +101,7 @@ pub fn judge(train: Train, suspect: Candidate, beliefs: [Belief], notebook: Note
   patterns = lineups.map(quarters => Pattern { origin, period, quarters, only_going })
   prove if is_right(train, suspect, beliefs) { are_true_to(train, suspect, origin, patterns) }
   proof the_truth_has_a_pattern(train, suspect, notebook, patterns)
+  proof every_pattern_has_a_fault(train, suspect, origin, patterns)
   weigh(patterns, notebook.evidence())
 }
 

@@ -24,6 +24,15 @@ pub spec fn explains(train: Train, fault: Fault, head_start: Int, notebook: Note
   }
 }
 
+// Whether some fault of this candidate does, if its teeth begin where they are at the lowest mark.
+pub spec fn could_explain(train: Train, suspect: Candidate, notebook: Notebook) -> Bool {
+  notebook.marks.first() is some(lowest) and any fault: Fault {
+    fault.candidate == suspect
+      and fault.is_on(train)
+      and explains(train, fault, -lowest.step, notebook)
+  }
+}
+
 spec fn is_period(train: Train, suspect: Candidate, period: Int) -> Bool {
   require suspect.is_on(train)
 
@@ -341,4 +350,68 @@ spec fn Pattern.sounds_like(self, train: Train, fault: Fault, head_start: Int) -
     and every way: Direction {
       @sounds_going(way) == fault.candidate.sounds_going(train, way)
     }
+}
+
+proof fn every_pattern_has_a_fault(
+  train: Train,
+  suspect: Candidate,
+  origin: Int,
+  patterns: [Pattern],
+) {
+  require suspect.is_on(train)
+
+  claim every pattern in patterns {
+    if train.is_square() and are_true_to(train, suspect, origin, patterns) {
+      any fault: Fault {
+        fault.candidate == suspect
+          and fault.is_on(train)
+          and pattern.sounds_like(train, fault, -origin)
+      }
+    }
+  } by {
+    prove every from: Side {
+      if pattern.is_true_to(train, suspect, from) {
+        pattern.sounds_like(train, starting_at(train, suspect, from), -origin)
+      }
+    } by {
+      is_a_faults_pattern(train, suspect, from, pattern)
+    }
+  }
+}
+
+// Returns the suspect's fault on the teeth whose click at step 0 is counted from this side.
+spec fn starting_at(train: Train, suspect: Candidate, from: Side) -> Fault {
+  require suspect.is_on(train)
+
+  claim result.candidate == suspect and result.is_on(train)
+
+  gear = train.gears[suspect.gear]
+  if suspect.kind is :worn and gear.drive is :mesh(driver, side) {
+    driver_tooth = train.gears[driver].seat(opposite(side))
+    return Fault { candidate: suspect, tooth: gear.seat(side), driver_tooth }
+  }
+
+  if not train.has_mesh(suspect.gear, from) { return Fault { candidate: suspect, tooth: 0 } }
+  Fault { candidate: suspect, tooth: gear.seat(counted_from(train, suspect.gear, from)) }
+}
+
+proof fn is_a_faults_pattern(train: Train, suspect: Candidate, from: Side, pattern: Pattern) {
+  require suspect.is_on(train), train.is_square(), pattern.is_true_to(train, suspect, from)
+
+  spec fault = starting_at(train, suspect, from)
+  claim every step: Int {
+    pattern.falls_on(step) == fault.is_in_mesh(train, step - pattern.origin)
+  } by {
+    if suspect.kind is :worn {
+      follows_the_pair(train, fault, pattern, -pattern.origin, step)
+    } else if train.has_mesh(suspect.gear, from) {
+      side = counted_from(train, suspect.gear, from)
+      prove counted_from(train, suspect.gear, side) == from by { cases from }
+      follows_the_tooth(train, fault, pattern, side, -pattern.origin, step)
+    } else {
+      prove every side: Side { not train.has_mesh(suspect.gear, side) } by {
+        prove side == from.turned((Int(side) - Int(from)).floor_mod(4))
+      }
+    }
+  }
 }
