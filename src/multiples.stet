@@ -57,9 +57,6 @@ proof fn remainder_keeps_factor(factor: Int, multiple: Int, n: Int) {
   require multiple > 0, divides(factor, multiple)
 
   claim divides(factor, n.floor_mod(multiple)) == divides(factor, n)
-
-  times = n.floor_div(multiple) * (multiple / factor)
-  prove n == n.floor_mod(multiple) + times * factor
 }
 
 proof fn cofactor_divides(a: Int, b: Int, cofactor: Int, multiple: Int) {

@@ -120,17 +120,9 @@ proof fn a_side_is_a_quarter_turn(
     == divides(gear.turn(), step - origin - quarter * gear.turn() / 4)
 
   between = quarter * gear.teeth / 4
-  prove 4 * between == quarter * gear.teeth by {
-    cases from
-    cases to
-  }
-
   prove quarter * gear.turn() == 4 * (between * gear.pace)
   ahead = gear.seat(from) - gear.seat(to)
-  prove ahead == between or ahead == between - gear.teeth by {
-    cases from
-    cases to
-  }
+  prove ahead == between or ahead == between - gear.teeth
 }
 
 // Whether the meshes lie the same clockwise from `image` as they do counterclockwise from `side`.
@@ -220,6 +212,7 @@ spec fn counted_from(train: Train, gear: Size, side: Side) -> Side {
   if train.gears[gear].is_clockwise { side } else { mirror_image(train, gear, side) }
 }
 
+// A pattern that's lined up on one of a tooth's clicks has all of its others, and no more.
 proof fn follows_the_tooth(
   train: Train,
   fault: Fault,
@@ -243,9 +236,6 @@ proof fn follows_the_tooth(
   prove every to: Side {
     quarter = quarters_between(gear, side, to)
     pattern.quarters.has(quarter) == train.has_mesh(fault.candidate.gear, to)
-  } by {
-    cases side
-    cases to
   }
 
   prove every to: Side {
@@ -273,12 +263,14 @@ proof fn follows_the_tooth(
   }
 }
 
+// Returns the quarter turns that carry a tooth from one side to another, going forward.
 spec fn quarters_between(gear: Gear, from: Side, to: Side) -> Int {
   claim 0 <= result < 4 and to == from.turned(if gear.is_clockwise { result } else { -result })
 
   (if gear.is_clockwise { Int(to) - Int(from) } else { Int(from) - Int(to) }).floor_mod(4)
 }
 
+// The same as `follows_the_tooth`, for a worn pair.
 proof fn follows_the_pair(
   train: Train,
   fault: Fault,
@@ -294,11 +286,11 @@ proof fn follows_the_pair(
 
   gear = train.gears[fault.candidate.gear]
   if gear.drive is :mesh(driver, side) {
+    // Each worn tooth is back in the mesh after whole turns of its own gear.
     (click, distance) = (pattern.origin + head_start, step - pattern.origin)
     comes_round(gear, fault.tooth, side, click, distance)
     comes_round(train.gears[driver], fault.driver_tooth, opposite(side), click, distance)
     multiples.least_common_multiple(gear.turn(), train.gears[driver].turn(), step - pattern.origin)
-    prove pattern.falls_on(step) == divides(pattern.period, step - pattern.origin)
   }
 }
 
@@ -405,8 +397,9 @@ proof fn is_a_faults_pattern(train: Train, suspect: Candidate, from: Side, patte
     if suspect.kind is :worn {
       follows_the_pair(train, fault, pattern, -pattern.origin, step)
     } else if train.has_mesh(suspect.gear, from) {
+      // Mirroring a mesh twice gives it back.
       side = counted_from(train, suspect.gear, from)
-      prove counted_from(train, suspect.gear, side) == from by { cases from }
+      prove counted_from(train, suspect.gear, side) == from
       follows_the_tooth(train, fault, pattern, side, -pattern.origin, step)
     } else {
       prove every side: Side { not train.has_mesh(suspect.gear, side) } by {
