@@ -40,7 +40,7 @@ Before you spend a cover, name a suspect with t. It's free. The theory goes by t
 - **The covers.** A job begins with as many covers as it allows. You can't open more, and opening just the damaged gears, and then replacing them, always mends it, in either order. No gear is replaced while damage is still hidden. Opening and replacing act on the chosen gear alone, and no other command touches a cover.
 - **Winning.** A job begins in progress. The toy is mended exactly when every damaged gear has been replaced, and then it never stumbles. The job is lost exactly when no covers are left and some damage is still hidden. A won job leads to the next and a lost one is tried again, and the total of stars carries over.
 - **The secret.** While a job is in progress, what's under the closed covers makes no difference to what the rules report of each gear, to the covers left, to whether more damage is hidden, or to why opening or replacing is refused. That the screen shows no more than that is only tested.
-- **Theories.** Each silent step goes in the notebook until a gear is replaced, the fault makes no click at any silence that's there, and no mark or silence is lost during a job. Say that your turns and directions for the suspect are right. Then the real fault fits as soon as a click is marked, and is never told "No". Once you have a mark or a silence for the same 360 steps in a row, each way, no other theory fits. Right or wrong, the same diagram, covers, pencil and evidence give the same verdict and the same predicted clicks, whatever the fault is.
+- **Theories.** Each silent step goes in the notebook until a gear is replaced, the fault makes no click at any silence that's there, and no mark or silence is lost during a job. Say that your turns and directions for the suspect are right. Then the real fault fits as soon as a click is marked, and is never told "No". Once you have a mark or a silence for the same 360 steps in a row, each way, no other theory fits. Right or wrong, the same diagram and covers, with the same pencil and evidence gathered in the same order, give the same verdict and the same predicted clicks, whatever the fault is.
 
 The 180 steps, the 360 steps, a corner being exactly a quarter turn and there being enough covers rest on a check of each puzzle, made at run time before it's offered. What's proved is that the check is enough.
 
