@@ -1,7 +1,7 @@
 # Notes
 
 ## Open questions
-None.
+- **What should a jump do about a real click on its way?** The ticket makes every step in between a silence, but a wrong theory can jump over a real click. With `--job 1 --seed 42`, the keys f, m, E, 24, t, ] go from step 3 to 27, past a click at 15. A silence there would tell the real fault "No", against rule 9. So the jump lands where the ticket says, and that click counts neither way, like any that isn't marked. Nothing tells her of it. Should the message say so, or the jump stop there?
 
 ## Rules that must always hold
 1. **The gears are where the arithmetic says.** Their positions follow from the tooth counts and the crank's step alone, and cranking back undoes cranking forward exactly. That's how they're drawn, and what Edda says of them.
@@ -12,9 +12,11 @@ None.
 6. **A closed cover keeps its secret** until the job is over, in color as well as in text.
 7. **I can trust a silence.** A toy's rhythm repeats within 180 steps, so when winding gives up after that many, there's no click to hear in that direction.
 8. **A hidden gear's sum isn't free.** While a job is in progress, Edda's answer about a gear that shows never names a hidden one.
-9. **The truth is never told "No".** If my turns and directions are right, that holds for the real fault however I've cranked and marked.
+9. **The truth is never told "No".** If my turns and directions are right, that holds for the real fault however I've cranked, jumped and marked.
 10. **Only the truth fits in the end.** If they're right, and I've cranked the same 360 consecutive steps each way, marking every click, before replacing anything, no other theory fits.
 11. **A theory never peeks.** The same diagram, pencil and evidence give the same verdict and row, whatever the covers hide.
+12. **A jump is only quicker cranking.** It leaves the gears exactly where cranking to that step would have put them.
+13. **A refused jump goes nowhere.** It doesn't move the crank, and adds no evidence.
 
 ## Other rules
 - Each toy has one fault.
@@ -32,12 +34,15 @@ None.
 - Only clicks can be marked. A pencilled figure runs from 1 to 999, and isn't checked.
 - d steps a hidden gear through ↻, ↺ and blank, and is refused on a gear that shows. Edda's answer about a hidden gear pencils its direction too. Backspace rubs out only the figure.
 - t steps the chosen gear through chipped, bent, worn with its driver (if they mesh) and no theory, and begins again at chipped on another gear. There's one theory at a time, and it's free. It's put away when the job ends, and t is then refused.
-- t and d stop a wind and end the figure that's being typed, as any other command does.
+- t, d, [ and ] stop a wind and end the figure that's being typed, as any other command does, even if they're refused.
 - A theory goes by the real turn and direction of a gear that shows, and by the pencil for a hidden one. Each side of a box is a quarter turn from the next. Only a bent tooth needs a direction.
 - The evidence is the marks, and each step that the crank arrived at in silence, each with its direction and counted once. An unmarked click counts neither way. Silences from before the first new gear still count, and later ones don't.
 - A theory's rhythm falls on the lowest marked step, whichever way that was marked. Of several ways to line it up, it takes the one that disagrees with the least evidence, and then the one whose following clicks come soonest.
 - The verdict is the first that applies of: a missing turn (the driver's first), a bent tooth's missing direction, a gap that isn't whole, no mark, the disagreement at the lowest step (forward before back), and "It fits so far."
 - The tape makes room for the theory row while a theory is named, so that it doesn't jump as a figure is typed. The row is blank unless the verdict is "No" or "fits". Its clicks never make him stumble, stop a wind or change the scale.
+- ] and [ jump to the nearest step beyond the crank where the theory would click going that way, as it was lined up when the key was pressed. If he's silent there, the message is "No click at step 9, going forward."
+- A jump's steps count as cranked ones do. The silent ones are evidence unless a gear is new, and if it passes a click and lands in silence, m marks the last click that it passed.
+- A jump is refused for the first that applies of: the job is over, there's no verdict of "No" or "fits", a bent tooth catches only the other way, and the click is more than 180 steps away.
 - Space turns the help to its second page. Any other key closes it.
 - In a terminal that's too small the game waits, and only quitting works.
 - Nothing is saved. `--job` takes 1 to 8, where 8 is the first walk-in.
