@@ -6,6 +6,7 @@ import ./fairness
 import ./fault { Candidate, Direction, Fault, Kind }
 import ./help
 import ./jobs { Job, JobNumber }
+import ./jump
 import ./notebook { Figure, Notebook, Observation }
 import ./puzzle
 import ./repair { Click, Repair }
@@ -16,6 +17,7 @@ import ./workshop
 pub type Command =
   | crank(Direction)
   | wind(Direction)  // crank until he stumbles
+  | jump(Direction)  // crank at once to where the theory would click
   | mark
   | select(gear: Size)
   | select_next
@@ -245,6 +247,9 @@ pub fn Bench.apply(edit self, command: Command) {
       @winding = Winding { direction }
       @message = words.winding(direction)
     }
+    :jump(direction) => @jump(direction) catch refusal {
+      @message = words.jump_refused(refusal, direction)
+    }
     :mark => @mark()
     :select(gear) => if gear < count { @selected = gear }
     :select_next => @selected = (@selected + 1) % count
@@ -281,6 +286,20 @@ fn Bench.tick(edit self) {
   } else {
     @winding = Winding { direction, steps_taken: steps_taken + 1 }
   }
+}
+
+// A wrong theory can jump over a real click. Each step is cranked, so that isn't noted as a
+// silence.
+fn Bench.jump(edit self, direction: Direction) {
+  proved require @winding is none
+
+  if @repair.outcome() is not :in_progress { fail jump.Refusal.job_is_over }
+  suspect = @suspect else fail jump.Refusal.nothing_on_tape
+  :refuted(pattern, _) | :fits(pattern) =
+    @verdict_on(suspect) else fail jump.Refusal.nothing_on_tape
+  steps = jump.steps_to_click(pattern, @repair.step, direction)
+  for _ in 0..steps { @crank(direction) }
+  if not @is_stumbling { @message = words.silence(@repair.step, direction) }
 }
 
 // The mark goes where the last click was, so it doesn't matter if the crank has overshot.

@@ -147,3 +147,117 @@ test "the key bar shows t, and still fits" {
   expect player.press("").lines()[23]
     == " ←→ crank  f b wind  m mark  ↑↓ gear  t test  o open  r replace  ? help  q quit"
 }
+
+fn stumble(step: Int, way: Str) -> Text {
+  "Click! He stumbles at step {step}, going {way}. Press Space to mark it."
+}
+
+// Returns the reply to a jump that has to leave the crank and the notebook alone.
+fn Player.refusal_of(edit self, key: Str) -> Text {
+  before = @app.bench
+  reply = @reply_to(key)
+  expect @step() == before.repair.step and @app.bench.notebook == before.notebook
+  reply
+}
+
+test "] jumps to the theory's next click with no wait, and for free" {
+  var player = begin(job: 7, seed: 3)
+  expect player.line_after("fmD16G36ttt") == "D and G worn? It fits so far."
+    and player.step() == 104
+  expect player.reply_to("]") == stumble(248, "forward")
+  expect player.step() == 248 and player.press("").contains("CLICK!")
+  expect player.reply_to("m") == "Marked step 248. Gaps between your marks: 144."
+  expect player.press("DoGorDr").contains("★★★")
+}
+
+test "[ jumps back, and the silences on the way are evidence" {
+  var player = begin(job: 7, seed: 3)
+  _ = player.line_after("fmD16G36ttt")
+  expect player.reply_to("[") == stumble(-40, "back")
+  expect player.line_after("B15t") == "B chipped? No: he was silent at step -31, going back."
+}
+
+test "a jump that lands in silence refutes its theory, which can still jump" {
+  var player = begin(job: 1, seed: 42)
+  expect player.line_after("fmE6t") == "E chipped? It fits so far." and player.step() == 3
+  expect player.reply_to("]") == "No click at step 9, going forward."
+  expect not player.press("").contains("CLICK!")
+  expect player.line_after("") == "E chipped? No: he was silent at step 9, going forward."
+  expect player.reply_to("]") == stumble(15, "forward")
+}
+
+test "jumps follow a limp, from a click or from between two" {
+  var player = begin(job: 3, seed: 1)
+  _ = player.line_after("fmfmD28t")
+  expect player.app.bench.notebook.marks.map(mark => mark.step) == [6, 27]
+  for step in [34, 55] { expect player.reply_to("]") == stumble(step, "forward") }
+  for step in [34, 27] { expect player.reply_to("[") == stumble(step, "back") }
+  _ = player.press(right)
+  expect player.step() == 28
+  expect player.reply_to("[") == stumble(27, "back")
+}
+
+test "a bent tooth's theory jumps only the way that it catches" {
+  var player = begin(job: 4, seed: 0)
+  expect player.line_after("bmB16ttdd") == "B bent? It fits so far." and player.step() == -15
+  expect player.refusal_of("]") == "That theory has no click going forward."
+  expect player.reply_to("[") == stumble(-31, "back")
+  _ = player.line_after("dd999")
+  expect player.refusal_of("[") == "That theory has no click going back."
+}
+
+test "a jump may be 180 steps, and no longer" {
+  var player = begin(job: 4, seed: 0)
+  _ = player.line_after("bmH181t")
+  expect player.refusal_of(each("]", "["))
+    == "That theory's next click is more than 180 steps away."
+  expect player.step() == -15
+  expect player.reply_to("180]") == "No click at step 165, going forward."
+}
+
+test "a jump needs clicks on the tape, and works until the job is over" {
+  var player = begin(job: 7, seed: 3)
+  expect player.refusal_of("]") == "Get a theory's clicks on the tape first." and player.step() == 0
+  _ = player.line_after("fmGttt")
+  expect player.refusal_of("]") == "Get a theory's clicks on the tape first."
+  expect player.reply_to("DoGor]") == "No click at step 248, going forward."
+  expect player.line_after("") == "D and G worn? It fits so far."
+  _ = player.line_after("Dr")
+  expect player.refusal_of("]") == "This job is over. Press n for another toy."
+}
+
+test "no verdict that asks for more allows a jump, and nor does a lost job" {
+  var player = begin(job: 3, seed: 1)
+  _ = player.line_after(each("D28t", "fmD30t", "fmD28tt"))
+  expect player.refusal_of("[") == "Get a theory's clicks on the tape first."
+
+  var loser = playing(bent_puzzle())
+  _ = loser.line_after("bmB16tCo")
+  expect loser.refusal_of("[") == "This job is over. Press n for another toy."
+}
+
+test "a jump stops a wind and ends a figure, even if it's refused" {
+  (keys, step) = each(("fmE12t", 15), ("fmE", 4))
+  var player = begin(job: 1, seed: 42)
+  _ = player.line_after(keys)
+  _ = player.press("f")
+  player.app.tick()
+  _ = player.press("]")
+  expect player.app.bench.winding is none and player.step() == step
+  expect player.press("6]8").contains("┗turn 8━")
+}
+
+test "a click that's jumped over isn't a silence, so the real fault still fits" {
+  var player = begin(job: 1, seed: 42)
+  _ = player.line_after("fmE24t")
+  (key, step, way) = each(("]", 27, "forward"), ("[", -21, "back"))
+  expect player.reply_to(key) == stumble(step, way)
+  expect player.line_after("12") == "E chipped? It fits so far."
+}
+
+test "and it can be marked, like any click that the crank has overshot" {
+  var player = begin(job: 1, seed: 42)
+  _ = player.line_after("fmE18t")
+  expect player.reply_to("]") == "No click at step 21, going forward."
+  expect player.reply_to("m") == "Marked step 15. Gaps between your marks: 12."
+}

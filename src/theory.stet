@@ -37,7 +37,7 @@ pub fn Pattern.sounds_going(self, direction: Direction) -> Bool {
 // Returns the step that's this many quarters of a period from the origin.
 pub fn Pattern.step_at(self, quarter: Int) -> Int { @origin + quarter * @period / 4 }
 
-spec fn Pattern.falls_on(self, step: Int) -> Bool {
+pub spec fn Pattern.falls_on(self, step: Int) -> Bool {
   any quarter in @quarters { divides(@period, step - @origin - quarter * @period / 4) }
 }
 
@@ -45,7 +45,7 @@ spec fn Pattern.agrees_with(self, heard: Observation) -> Bool {
   heard.is_click == (@sounds_going(heard.direction) and @falls_on(heard.step))
 }
 
-fn Pattern.clicks(self, step: Int, direction: Direction) -> Bool {
+pub fn Pattern.clicks(self, step: Int, direction: Direction) -> Bool {
   claim result == (@sounds_going(direction) and @falls_on(step))
 
   @sounds_going(direction)

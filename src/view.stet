@@ -64,6 +64,8 @@ fn command_for(key: Key) -> Command? {
     :left => :crank(:back)
     :char('f') => :wind(:forward)
     :char('b') => :wind(:back)
+    :char(']') => :jump(:forward)
+    :char('[') => :jump(:back)
     :char(' ' | 'm') => :mark
     :char(digit) if digit is '0'..='9' => :type_digit(Int(digit) - Int('0'))
     :backspace | :delete => :rub_out

@@ -1,6 +1,7 @@
 // What the café says to the player.
 import ./fault { Candidate, Direction, Fault }
 import ./jobs { Job }
+import ./jump
 import ./notebook { Notebook, Observation }
 import ./repair { Refusal, Repair }
 import ./rhythm
@@ -15,6 +16,10 @@ pub fn welcome(job: Job) -> Text {
 
 pub fn click(step: Int, direction: Direction) -> Text {
   "Click! He stumbles at step {step}, going {direction.name}. Press Space to mark it."
+}
+
+pub fn silence(step: Int, direction: Direction) -> Text {
+  "No click at step {step}, going {direction.name}."
 }
 
 pub fn winding(direction: Direction) -> Text { "Winding {direction.name}…" }
@@ -117,15 +122,26 @@ pub fn theory_line(train: Train, suspect: Candidate, standing: Verdict) -> Text 
   "{gears} {suspect.kind.name}? {answer}"
 }
 
+const job_is_over = "This job is over. Press n for another toy."
+
 pub fn refused(refusal: Refusal, gear: Size) -> Text {
   match refusal {
-    :job_is_over => "This job is over. Press n for another toy."
+    :job_is_over => job_is_over
     :already_visible => "There's no cover over {letter(gear)}."
     :no_covers_left => "That was the last cover that you may open."
     :still_covered => "{letter(gear)} is under its cover."
     :not_damaged => "There's nothing wrong with {letter(gear)}."
     :partner_covered =>
       "Find {letter(gear)}'s worn partner first. A new gear now would hide the click."
+  }
+}
+
+pub fn jump_refused(refusal: jump.Refusal, direction: Direction) -> Text {
+  match refusal {
+    :job_is_over => job_is_over
+    :nothing_on_tape => "Get a theory's clicks on the tape first."
+    :wrong_way => "That theory has no click going {direction.name}."
+    :too_far => "That theory's next click is more than {jump.max_steps} steps away."
   }
 }
 
