@@ -18,6 +18,7 @@ It needs a terminal of at least 80 × 24 that shows Unicode.
 | d | Pencil in a hidden gear's direction as you crank forward: ↻, ↺ or blank |
 | e | Ask Edda for the turn and direction, which costs a star only for a hidden gear |
 | t | Test a theory on the gear: chipped, bent, worn with its driver, or none |
+| ], [ | Jump forward or back to the theory's next click |
 | o, r | Open the gear's cover, replace the gear |
 | n | Take the next toy, once this job is over |
 | ?, q | Help, quit |
@@ -31,6 +32,8 @@ Gear A moves one tooth for each step. Gears in mesh (`><`) pass teeth at the sam
 Say that he clicks every 48 steps, both ways. No gear takes 48 steps for a turn, but two in mesh take 12 and 16. They both finish a turn every 48 steps, so those two are worn.
 
 Before you spend a cover, name a suspect with t. It's free. The theory goes by the real turn and direction of a gear that shows, and by your pencil for a hidden one, right or wrong. Its rhythm is lined up on your lowest mark, and the tape's "theory" row shows where it would click: ◆ both ways, ► or ◄ one way. The line above the tape says that it fits so far, or where it first disagrees with a mark or a silence. A click that you didn't mark counts neither way, and nor does a silence after a gear is replaced.
+
+Once a theory's clicks are on the tape, ] jumps the crank straight to the next one going forward, and [ does that going back, if it's within 180 steps. That's free too, and the silences on the way count as they do in a wind. A jump doesn't stop for a click that your theory missed, and that step counts neither way unless you mark it.
 
 ## What's proved
 - **The gears.** Each gear's turn and direction follow from its driver's and the tooth counts. A step forward moves it one place, and a step back undoes that. No command moves a gear except cranking and winding.

@@ -47,6 +47,8 @@ const theory_lines = [
   ("", "says that it fits, or gives the lowest step where it doesn't."),
   ("  theory", "This row of the tape shows where it would click:"),
   ("", "◆ both ways, ► only going forward, ◄ only going back."),
+  ("  [ ]", "] jumps the crank forward to the next of those, and [ jumps back,"),
+  ("", "up to 180 steps. Silences on the way count, but no click stops it."),
 ]
 
 // Draws below the screen's title.

@@ -266,7 +266,8 @@ test "Space turns to the help on theories, and any key closes that" {
   screen = player.press(" ")
   expect screen.contains("t steps the chosen gear through chipped, bent, worn with its driver\n")
   expect screen.contains("d steps a hidden gear through ↻, ↺ and blank: the way that it turns\n")
-  expect player.press(each(" ", "o", "t")) == bench
+  expect screen.contains("] jumps the crank forward to the next of those, and [ jumps back,\n")
+  expect player.press(each(" ", "o", "t", "]")) == bench
 }
 
 test "the help says when Edda costs a star" {
