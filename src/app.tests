@@ -36,14 +36,16 @@ test "a new gear keeps the earlier silences, and adds no more" {
   expect bench.notebook.evidence() == [silence(1, :forward)]
 }
 
+fn Bench.type_figure(edit self, figure: Int) {
+  for digit in "{figure}".bytes { @apply(:type_digit(Int(digit) - Int('0'))) }
+}
+
 // Pencils in the model's turn and direction for every gear.
 fn Bench.do_the_sums(edit self) {
   for gear, speed in model.speeds(@repair.train()) {
     @apply_all([:select(gear), :next_direction])
     if speed < 0 { @apply(:next_direction) }
-    for digit in "{model.full_turn / speed.abs()}".bytes {
-      @apply(:type_digit(Int(digit) - Int('0')))
-    }
+    @type_figure(model.full_turn / speed.abs())
   }
 }
 
@@ -91,4 +93,64 @@ test "360 steps there and back leave only the real fault fitting" (seed: u32, st
   for steps in [360, -360] { bench.listen(steps) }
   expect candidates(toy.train).filter(suspect => bench.verdict_on(suspect) is :fits(_))
     == [toy.fault.candidate]
+}
+
+// Returns the first step, of the next 180 going this way, that the tape draws a theory's click on.
+fn next_drawn(pattern: theory.Pattern, from: Int, direction: Direction) -> Int? {
+  if pattern.only_going is some(way) and way != direction { return none }
+  turns = (from - pattern.origin).floor_div(pattern.period)
+  [turns - 1, turns, turns + 1]
+    .flat_map(turn => pattern.quarters.map(quarter => pattern.step_at(4 * turn + quarter)))
+    .filter(step => 1 <= (step - from) * direction.delta <= 180)
+    .min_by(step => (step - from).abs())
+}
+
+// `figure` is typed over the gear's real turn, and `presses` picks one to three presses of t.
+data Trial { gear: u8, figure: u8?, presses: u8, direction: Direction }
+
+test "a jump on any theory leaves what cranking would, and the real fault still fits" (
+  seed: u32,
+  trials: [Trial; 8],
+  is_half_mended: Bool,
+) {
+  toy = puzzle_for(seed, 1 + seed % job_count)
+  culprit = toy.fault.candidate
+  var bench = Bench.new(1, Repair.new(toy))
+  bench.do_the_sums()
+  for steps in [180, -180] {
+    if bench.notebook.marks.is_empty() { bench.listen(steps) }
+  }
+
+  if is_half_mended
+      and culprit.kind is :worn
+      and toy.train.gears[culprit.gear].driver() is some(driver) {
+    bench.apply_all([
+      :select(culprit.gear),
+      :open_cover,
+      :select(driver),
+      :open_cover,
+      :replace_gear,
+    ])
+  }
+
+  for trial in trials {
+    gear = trial.gear % toy.train.gears.size
+    bench.apply(:select(gear))
+    if trial.figure is some(figure) { bench.type_figure(figure) }
+    for _ in 0..=trial.presses % 3 { bench.apply(:next_theory) }
+
+    var cranked = copy bench
+    if bench.suspect is some(suspect)
+        and bench.verdict_on(suspect) is :refuted(pattern, _) | :fits(pattern)
+        and next_drawn(pattern, bench.repair.step, trial.direction) is some(step) {
+      cranked.listen(step - bench.repair.step, marks_clicks: false)
+    }
+
+    bench.apply(:jump(trial.direction))
+    expect bench == Bench { ..cranked, message: bench.message }
+
+    bench.type_figure(toy.train.gears[gear].turn())
+    bench.apply(:mark)
+    expect bench.verdict_on(culprit) is :fits(_)
+  }
 }

@@ -31,6 +31,8 @@ pub const any_key = [
   "K",
   "d",
   "t",
+  "[",
+  "]",
 ]
 
 pub data Player { app: App, session: ui.Session }
