@@ -34,4 +34,15 @@ for figures, verdict in [
     print(f"{figures}: {wait * 1000:.1f} ms a key")
     assert wait < INSTANT
 
+# The longest jumps, over steps that are all new.
+game.press("D180G180[", r"▲.* step -76 ")
+waits = []
+for step in range(-256, -STEPS, -180):
+    began = time.monotonic()
+    game.press("[", rf"▲.* step {step} ")
+    waits.append(time.monotonic() - began)
+wait = statistics.median(waits)
+print(f"180 steps: {wait * 1000:.1f} ms a jump")
+assert wait < INSTANT
+
 game.quit()
