@@ -51,7 +51,7 @@ pub type Bench {
   // No command changes the toy or its fault.
   claim every method { @repair.is_same_toy(old @repair) }
   // Only the crank moves the gears.
-  claim every method except [apply, tick, crank] { @repair.step == old @repair.step }
+  claim every method except [apply, tick, jump, crank] { @repair.step == old @repair.step }
   // Only opening and replacing touch a cover or a gear.
   claim every method except [apply, open_cover, replace_gear] {
     @repair.has_same_covers(old @repair)
@@ -82,10 +82,10 @@ pub type Bench {
 
 // All that a command does to the crank, the covers and the gears.
 spec fn has_obeyed(before: Bench, command: Command, after: Bench) -> Bool {
-  has_cranked = if command is :crank(direction) {
-    has_stepped(before, direction, after)
-  } else {
-    after.repair.step == before.repair.step
+  has_cranked = match command {
+    :crank(direction) => has_stepped(before, direction, after)
+    :jump(direction) => has_jumped(before, direction, after)
+    else => after.repair.step == before.repair.step
   }
 
   has_worked = match command {
@@ -118,6 +118,38 @@ spec fn has_wound(before: Bench, after: Bench) -> Bool {
     } else {
       after.is_stumbling or after.repair.never_clicks(direction)
     }
+}
+
+// A jump goes to the theory's next click, if it has one within 180 steps. Otherwise the crank
+// stays, and nothing is noted.
+spec fn has_jumped(before: Bench, direction: Direction, after: Bench) -> Bool {
+  opaque
+  from = before.repair.step
+  has_stayed = after.repair.step == from and identical(after.notebook, before.notebook)
+  if before.repair.outcome() is not :in_progress { return has_stayed }
+  suspect = before.suspect else return has_stayed
+  if before.verdict_on(suspect) returns verdict {
+    if verdict is :refuted(pattern, _) | :fits(pattern)
+        and jump.clicks_within(pattern, from, direction, 180) {
+      jump.is_next_click(pattern, from, direction, after.repair.step)
+        and has_listened_since(from, direction, after)
+    } else {
+      has_stayed
+    }
+  }
+}
+
+// He stumbles just if the toy clicks where the crank is now. Every silence on the way there is
+// noted, unless a gear is new.
+spec fn has_listened_since(from: Int, direction: Direction, bench: Bench) -> Bool {
+  steps = jump.distance(from, bench.repair.step, direction)
+  bench.is_stumbling == bench.repair.would_click(bench.repair.step, direction) and every step: Int {
+    if 1 <= jump.distance(from, step, direction) <= steps {
+      bench.repair.would_click(step, direction)
+        or bench.repair.has_new_gear()
+        or bench.notebook.has_silence(step, direction)
+    }
+  }
 }
 
 pub type App {
@@ -247,8 +279,10 @@ pub fn Bench.apply(edit self, command: Command) {
       @winding = Winding { direction }
       @message = words.winding(direction)
     }
-    :jump(direction) => @jump(direction) catch refusal {
-      @message = words.jump_refused(refusal, direction)
+    :jump(direction) => {
+      // Stopping the wind made no difference to the verdict.
+      proof if @suspect is some(suspect) { a_theory_never_peeks(old self, self, suspect) }
+      @jump(direction) catch refusal { @message = words.jump_refused(refusal, direction) }
     }
     :mark => @mark()
     :select(gear) => if gear < count { @selected = gear }
@@ -293,12 +327,24 @@ fn Bench.tick(edit self) {
 fn Bench.jump(edit self, direction: Direction) {
   proved require @winding is none
 
+  claim has_jumped(old self, direction, self)
+  claim fails == (@repair.step == old @repair.step)
+  claim if old @repair.outcome() is :in_progress and old @suspect is some(named) {
+    (old self).verdict_on(named) returns _
+  }
+
   if @repair.outcome() is not :in_progress { fail jump.Refusal.job_is_over }
   suspect = @suspect else fail jump.Refusal.nothing_on_tape
   :refuted(pattern, _) | :fits(pattern) =
     @verdict_on(suspect) else fail jump.Refusal.nothing_on_tape
   steps = jump.steps_to_click(pattern, @repair.step, direction)
-  for _ in 0..steps { @crank(direction) }
+  for taken in 0..steps {
+    invariant @winding is none and jump.distance(old @repair.step, @repair.step, direction) == taken
+    invariant taken == 0 or has_listened_since(old @repair.step, direction, self)
+
+    @crank(direction)
+  }
+
   if not @is_stumbling { @message = words.silence(@repair.step, direction) }
 }
 
@@ -387,6 +433,10 @@ fn Bench.crank(edit self, direction: Direction) {
 
   claim @repair.step == old @repair.step + direction.delta
   claim @is_stumbling == @repair.would_click(@repair.step, direction)
+  claim @is_stumbling or @repair.has_new_gear() or @notebook.has_silence(@repair.step, direction)
+  claim every step: Int {
+    if (old @notebook).has_silence(step, direction) { @notebook.has_silence(step, direction) }
+  }
 
   @is_stumbling = @repair.crank(direction)
   if @is_stumbling {

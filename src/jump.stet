@@ -6,10 +6,34 @@ pub const max_steps = 180
 
 pub type Refusal = job_is_over | nothing_on_tape | wrong_way | too_far
 
+// Returns how far `step` lies beyond `from`, going this way. It's negative for a step behind.
+pub spec fn distance(from: Int, step: Int, direction: Direction) -> Int {
+  if direction is :forward { step - from } else { from - step }
+}
+
+// Whether the pattern clicks on any of this many steps beyond `from`, going this way.
+pub spec fn clicks_within(pattern: Pattern, from: Int, direction: Direction, steps: Int) -> Bool {
+  pattern.sounds_going(direction) and any step: Int {
+    1 <= distance(from, step, direction) <= steps and pattern.falls_on(step)
+  }
+}
+
+pub spec fn is_next_click(pattern: Pattern, from: Int, direction: Direction, step: Int) -> Bool {
+  steps = distance(from, step, direction)
+  steps >= 1 and pattern.falls_on(step) and not clicks_within(pattern, from, direction, steps - 1)
+}
+
 // Returns the steps to the pattern's first click beyond `from`, going this way.
 pub fn steps_to_click(pattern: Pattern, from: Int, direction: Direction) -> Int {
+  claim succeeds == clicks_within(pattern, from, direction, 180)
+  claim if succeeds {
+    is_next_click(pattern, from, direction, from + result * direction.delta)
+  }
+
   if not pattern.sounds_going(direction) { fail Refusal.wrong_way }
   for steps in 1..=max_steps {
+    invariant not clicks_within(pattern, from, direction, steps - 1)
+
     if pattern.clicks(from + steps * direction.delta, direction) { return steps }
   }
 
