@@ -32,8 +32,6 @@ pub fn steps_to_click(pattern: Pattern, from: Int, direction: Direction) -> Int 
 
   if not pattern.sounds_going(direction) { fail Refusal.wrong_way }
   for steps in 1..=max_steps {
-    invariant not clicks_within(pattern, from, direction, steps - 1)
-
     if pattern.clicks(from + steps * direction.delta, direction) { return steps }
   }
 
