@@ -36,17 +36,21 @@ Before you spend a cover, name a suspect with t. It's free. The theory goes by t
 Once a theory's clicks are on the tape, ] jumps the crank straight to the next one going forward, and [ does that going back, if it's within 180 steps. That's free too, and the silences on the way count as they do in a wind. A jump doesn't stop for a click that your theory missed, and that step counts neither way unless you mark it.
 
 ## What's proved
-- **The gears.** Each gear's turn and direction follow from its driver's and the tooth counts. A step forward moves it one place, and a step back undoes that. No command moves a gear except cranking, winding and jumping.
+- **The gears.** Each gear's turn and direction follow from its driver's and the tooth counts. A step forward moves it on by one step of its turn, and a step back undoes that. No command moves a gear except cranking, winding and jumping.
 - **The clicks.** A step of the crank clicks exactly when the toy's fault does, until a gear is replaced, and never after that. At every click, each damaged tooth is in a mesh. Every mark in the notebook is a click that the fault makes, and the gap that's measured is between two neighboring marks. No command changes the tooth counts or the fault, and the toy stays on the bench until its job is over.
 - **The silences.** A puzzle's fault does click, both ways unless it's a bent tooth, and its rhythm repeats within 180 steps. Winding never runs past a click, and gives up only if there's none to hear in that direction, however far you crank.
 - **No guessing.** As long as any damage is still under a cover, he clicks exactly as he did when he came in, whatever you've done. Listen to any 360 steps in a row, once each way, and no other candidate would have clicked at just the same ones, whichever teeth it's on and wherever they began.
 - **The covers.** A job begins with as many covers as it allows. You can't open more, and opening just the damaged gears, and then replacing them, always mends it, in either order. No gear is replaced while damage is still hidden. Opening and replacing act on the chosen gear alone, and no other command touches a cover.
 - **Winning.** A job begins in progress. The toy is mended exactly when every damaged gear has been replaced, and then it never stumbles. The job is lost exactly when no covers are left and some damage is still hidden. A won job leads to the next and a lost one is tried again, and the total of stars carries over.
-- **The secret.** While a job is in progress, what's under the closed covers makes no difference to what the rules report of each gear, to the covers left, to whether more damage is hidden, or to why opening or replacing is refused. That the screen shows no more than that is only tested.
-- **Theories.** Each silent step goes in the notebook until a gear is replaced, the fault makes no click at any silence that's there, and no mark or silence is lost during a job. Say that your turns and directions for the suspect are right. Then the real fault fits as soon as a click is marked, and is never told "No". Once you have a mark or a silence for the same 360 steps in a row, each way, no other theory fits. Right or wrong, the same diagram and covers, with the same pencil and evidence gathered in the same order, give the same verdict and the same predicted clicks, whatever the fault is.
-- **Jumps.** While a job is in progress, a jump goes to the theory's first click that way, if it has one within 180 steps. The gears are then where cranking to that step puts them, and he stumbles just if the toy clicks there. Each silent step on the way goes in the notebook unless a gear is new, and a click that's passed is never taken for a silence. Any other jump leaves the crank and the notebook as they were.
+- **The secret.** While a job is in progress, you can't learn what's under a closed cover by looking at a gear, from the number of covers left, or from why opening or replacing is refused. That the screen gives nothing else away is only tested.
+- **The evidence.** Until a gear is replaced, each step where he's silent is noted as a silence. A step where the fault clicks is never noted as one, even if you jump over it. No mark or silence is lost during a job.
+- **Theories.** Say that your turns and directions for the suspect are right. Then the real fault fits as soon as a click is marked, and is never told "No". And once you have a mark or a silence for each of the same 360 steps in a row, both ways, no other theory fits.
+- **No peeking.** A theory's verdict and its predicted clicks depend only on the diagram, the covers, your pencil and the evidence as you gathered it, and never on the hidden fault.
+- **Jumps.** While a job is in progress, a jump goes to the first click that the theory predicts that way, if there's one within 180 steps. That the predictions follow from your pencil and marks is only tested. The gears end up where cranking to that step puts them, he stumbles exactly when the toy clicks there, and the silences on the way are noted like any others. If there's no such click to go to, the crank and the evidence stay as they were.
 
-The 180 steps, the 360 steps, a corner being exactly a quarter turn and there being enough covers rest on a check of each puzzle, made at run time before it's offered. What's proved is that the check is enough.
+Jumping over steps isn't listening to them. You aren't shown the clicks that a jump passes, so a wrong theory can go on fitting however far you jump, even with the right sums. Wind or crank as well before you spend a cover.
+
+Each puzzle is checked at run time, before it's offered: that it clicks, repeats within 180 steps, sounds like no other candidate and has enough covers, and that each corner is exactly a quarter turn. What's proved is that this check is enough for the rules above.
 
 The proofs stop at the game's state and commands. None is about a key, a word or anything that's drawn.
 
@@ -57,7 +61,7 @@ The proofs stop at the game's state and commands. None is about a key, a word or
 - That while a job is in progress, Edda's answer about a gear that shows never names a hidden one.
 - That the screen gives away nothing under a closed cover. Whole frames, with their colors, are compared between toys that have the same diagram and different faults.
 - That the keys give the right commands, and the screen shows the real step, stumbles, covers left, findings and verdict. Generated games are played beside a plain model of the rules.
-- Which way a theory is lined up, which disagreement it names, and what it says when your pencil is wrong. Those are compared with a slow model. Examples cover what it asks you for first, and how t and d step. test/long_listen.py times the keys, and the longest jumps, after 10,000 steps each way.
+- Where a theory predicts its clicks, which way it's lined up, which disagreement it names, and what it says when your pencil is wrong. Those are compared with a slow model. Examples cover what it asks you for first, and how t and d step. test/long_listen.py times the keys, and the longest jumps, after 10,000 steps each way.
 - Which reason a refused jump gives, and that a jump is free and notes no more than cranking would. Generated jumps are compared with cranking to the same step.
 - That following the advice on o and r does what it says, and that the game waits while the terminal is too small.
 - That the tape draws marks, gaps, turns and a theory's clicks on the right steps, that its notes are exact, that each message fits at its longest, and how many stars a job earns.
