@@ -261,3 +261,36 @@ test "and it can be marked, like any click that the crank has overshot" {
   expect player.reply_to("]") == "No click at step 21, going forward."
   expect player.reply_to("m") == "Marked step 15. Gaps between your marks: 12."
 }
+
+test "a jump stops at a click that its theory misses, which counts once it's marked" {
+  var player = begin(job: 4, seed: 6)
+  expect player.line_after("bmF24ttdd") == "F bent? It fits so far." and player.step() == -10
+  expect player.reply_to("[") == stumble(-22, "back")
+  expect player.step() == -22 and player.press("").contains("CLICK!")
+  expect player.line_after("") == "F bent? It fits so far."
+  expect player.line_after("m") == "F bent? No: it misses the click at step -10, going back."
+}
+
+test "the steps that it stopped short of aren't evidence until the next jump reaches them" {
+  var player = begin(job: 1, seed: 42)
+  _ = player.line_after("fmE18t")
+  expect player.reply_to("]") == stumble(15, "forward")
+  expect player.line_after("") == "E chipped? It fits so far."
+  expect player.reply_to("]") == "No click at step 21, going forward."
+  expect player.line_after("") == "E chipped? No: he was silent at step 21, going forward."
+}
+
+test "a worn pair's theory doesn't jump over every other click" {
+  var player = begin(job: 5, seed: 0)
+  expect player.line_after("fmFeGettt") == "F and G worn? It fits so far." and player.step() == 44
+  expect player.reply_to("]") == stumble(104, "forward")
+  expect player.line_after("m")
+    == "F and G worn? No: it misses the click at step 104, going forward."
+}
+
+test "nor does the true theory, when one mark has lined its limp up the wrong way" {
+  var player = begin(job: 3, seed: 1)
+  expect player.line_after("fmD28t") == "D chipped? It fits so far." and player.step() == 6
+  expect player.reply_to("[") == stumble(-1, "back")
+  expect player.line_after("m") == "D chipped? It fits so far."
+}
