@@ -52,6 +52,8 @@ pub type Bench {
   claim every method { @repair.is_same_toy(old @repair) }
   // Only the crank moves the gears.
   claim every method except [apply, tick, jump, crank] { @repair.step == old @repair.step }
+  // However the crank is moved, it never passes a click.
+  claim every method { has_shown_every_click(old self, self) }
   // Only opening and replacing touch a cover or a gear.
   claim every method except [apply, open_cover, replace_gear] {
     @repair.has_same_covers(old @repair)
@@ -79,6 +81,17 @@ pub type Bench {
   claim if @winding is some(winding) {
     winding.steps_taken < 180 and @repair.was_silent_for(winding.steps_taken, winding.direction)
   }
+
+// If the crank has reached a click, then it's still there, and he's stumbling.
+spec fn has_shown_every_click(before: Bench, after: Bench) -> Bool {
+  (from, to) = (before.repair.step, after.repair.step)
+  direction: Direction = if from < to { :forward } else { :back }
+  every step: Int {
+    if (from < step <= to or to <= step < from) and before.repair.would_click(step, direction) {
+      step == to and after.is_stumbling
+    }
+  }
+}
 
 // All that a command does to the crank, the covers and the gears.
 spec fn has_obeyed(before: Bench, command: Command, after: Bench) -> Bool {
@@ -160,6 +173,7 @@ pub type App {
 }
   claim every method except [apply, tick, next_toy] { @bench.repair.step == old @bench.repair.step }
   claim every method except [apply, next_toy] { @bench.repair.has_same_covers(old @bench.repair) }
+  claim every method except [next_toy] { has_shown_every_click(old @bench, @bench) }
   // The toy stays on the bench until its job is over.
   claim every method {
     if old @bench.repair.outcome() is :in_progress { @bench.repair.is_same_toy(old @bench.repair) }

@@ -1,8 +1,10 @@
 // Tries theories on the screen, as the player does.
 import ./app { App }
-import ./player { Player, playing, right }
-import ./samples { bent_puzzle }
+import ./fault { Direction }
+import ./player { Player, left, playing, right }
+import ./samples { bent_puzzle, job_count, puzzle_for }
 import ./styles
+import ./words { letter }
 
 fn begin(job: Int, seed: u32) -> Player { Player.new(App.new(seed, job)) }
 
@@ -293,4 +295,41 @@ test "nor does the true theory, when one mark has lined its limp up the wrong wa
   expect player.line_after("fmD28t") == "D chipped? It fits so far." and player.step() == 6
   expect player.reply_to("[") == stumble(-1, "back")
   expect player.line_after("m") == "D chipped? It fits so far."
+}
+
+// A theory on any gear, with any figure in place of Edda's.
+data Guess { gear: u8, figure: u8?, presses: u8 }
+
+fn Guess.keys(self, gear_count: Size) -> Text {
+  figure = if @figure is some(number) { "{number}" } else { "" }
+  "{letter(@gear % gear_count)}e{figure}{"t".repeat(1 + @presses % 3)}"
+}
+
+const crank_keys = ["]", "[", "f", "b", right, left]
+
+test "however she moves the crank, she's shown each click that it reaches, and can mark no other" (
+  seed: u32,
+  rounds: [(Guess, [u8; 3]); 4],
+) {
+  toy = puzzle_for(seed, 1 + seed % job_count)
+  var player = playing(toy), shown = Set<Int>()
+  keys = ["f", "m", "b", "m"] + rounds.flat_map(((guess, moves)) => {
+    [guess.keys(toy.train.gears.size)]
+      + moves.flat_map(move => ["{crank_keys[move % crank_keys.size]}", "m"])
+  })
+
+  for key in keys {
+    from = player.step()
+    _ = player.press(key)
+    while player.app.bench.winding is not none { player.app.tick() }
+    way: Direction = if from < player.step() { :forward } else { :back }
+    for steps in 1..=(player.step() - from).abs() {
+      step = from + steps * way.delta
+      if not toy.fault.clicks(toy.train, step, way) { continue }
+      expect player.reply_to("") == stumble(step, way.name) and player.press("").contains("CLICK!")
+      shown.add(step)
+    }
+
+    expect player.app.bench.notebook.marks.all(mark => shown.has(mark.step))
+  }
 }
