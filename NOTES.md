@@ -1,7 +1,7 @@
 # Notes
 
 ## Open questions
-- **What should a jump do about a real click on its way?** The ticket makes every step in between a silence, but a wrong theory can jump over a real click. With `--job 1 --seed 42`, the keys f, m, E, 24, t, ] go from step 3 to 27, past a click at 15. A silence there would tell the real fault "No", against rule 9. So the jump lands where the ticket says, and that click counts neither way, like any that isn't marked. Nothing tells her of it. Should the message say so, or the jump stop there?
+None.
 
 ## Rules that must always hold
 1. **The gears are where the arithmetic says.** Their positions follow from the tooth counts and the crank's step alone, and cranking back undoes cranking forward exactly. That's how they're drawn, and what Edda says of them.
@@ -17,6 +17,7 @@
 11. **A theory never peeks.** The same diagram, pencil and evidence give the same verdict and row, whatever the covers hide.
 12. **A jump is only quicker cranking.** It leaves the gears exactly where cranking to that step would have put them.
 13. **A refused jump goes nowhere.** It doesn't move the crank, and adds no evidence.
+14. **The crank never passes a click without showing it to me,** however I move it.
 
 ## Other rules
 - Each toy has one fault.
@@ -40,9 +41,9 @@
 - A theory's rhythm falls on the lowest marked step, whichever way that was marked. Of several ways to line it up, it takes the one that disagrees with the least evidence, and then the one whose following clicks come soonest.
 - The verdict is the first that applies of: a missing turn (the driver's first), a bent tooth's missing direction, a gap that isn't whole, no mark, the disagreement at the lowest step (forward before back), and "It fits so far."
 - The tape makes room for the theory row while a theory is named, so that it doesn't jump as a figure is typed. The row is blank unless the verdict is "No" or "fits". Its clicks never make him stumble, stop a wind or change the scale.
-- ] and [ jump to the nearest step beyond the crank where the theory would click going that way, as it was lined up when the key was pressed. If he's silent there, the message is "No click at step 9, going forward."
-- A jump's steps count as cranked ones do. The silent ones are evidence unless a gear is new, and if it passes a click and lands in silence, m marks the last click that it passed.
-- A jump is refused for the first that applies of: the job is over, there's no verdict of "No" or "fits", a bent tooth catches only the other way, and the click is more than 180 steps away.
+- ] and [ jump to the nearest step beyond the crank where the theory would click going that way, as it was lined up when the key was pressed. A real click on the way stops the jump, with the usual message. If he's silent where it lands, the message is "No click at step 9, going forward."
+- The steps that a jump reaches count as cranked ones do. The silent ones are evidence unless a gear is new.
+- A jump is refused for the first that applies of: the job is over, there's no verdict of "No" or "fits", a bent tooth catches only the other way, and the theory's click is more than 180 steps away, even if a real one is nearer.
 - Space turns the help to its second page. Any other key closes it.
 - In a terminal that's too small the game waits, and only quitting works.
 - Nothing is saved. `--job` takes 1 to 8, where 8 is the first walk-in.

@@ -17,7 +17,7 @@ import ./workshop
 pub type Command =
   | crank(Direction)
   | wind(Direction)  // crank until he stumbles
-  | jump(Direction)  // crank at once to where the theory would click
+  | jump(Direction)  // crank at once until he stumbles, or the theory says that he would
   | mark
   | select(gear: Size)
   | select_next
@@ -133,8 +133,8 @@ spec fn has_wound(before: Bench, after: Bench) -> Bool {
     }
 }
 
-// A jump goes to the theory's next click, if it has one within 180 steps. Otherwise the crank
-// stays, and nothing is noted.
+// If the theory has a click within 180 steps, a jump goes to that or to a real one, whichever comes
+// first. Otherwise the crank stays, and nothing is noted.
 spec fn has_jumped(before: Bench, direction: Direction, after: Bench) -> Bool {
   opaque
   from = before.repair.step
@@ -144,7 +144,10 @@ spec fn has_jumped(before: Bench, direction: Direction, after: Bench) -> Bool {
   if before.verdict_on(suspect) returns verdict {
     if verdict is :refuted(pattern, _) | :fits(pattern)
         and jump.clicks_within(pattern, from, direction, 180) {
-      jump.is_next_click(pattern, from, direction, after.repair.step)
+      steps = jump.distance(from, after.repair.step, direction)
+      steps >= 1
+        and not jump.clicks_within(pattern, from, direction, steps - 1)
+        and (after.is_stumbling or pattern.falls_on(after.repair.step))
         and has_listened_since(from, direction, after)
     } else {
       has_stayed
@@ -152,15 +155,17 @@ spec fn has_jumped(before: Bench, direction: Direction, after: Bench) -> Bool {
   }
 }
 
-// He stumbles just if the toy clicks where the crank is now. Every silence on the way there is
-// noted, unless a gear is new.
+// He stumbles just if the toy clicks where the crank is now. Every other step on the way was
+// silent, and each silence is noted unless a gear is new.
 spec fn has_listened_since(from: Int, direction: Direction, bench: Bench) -> Bool {
   steps = jump.distance(from, bench.repair.step, direction)
   bench.is_stumbling == bench.repair.would_click(bench.repair.step, direction) and every step: Int {
     if 1 <= jump.distance(from, step, direction) <= steps {
-      bench.repair.would_click(step, direction)
-        or bench.repair.has_new_gear()
-        or bench.notebook.has_silence(step, direction)
+      if bench.repair.would_click(step, direction) {
+        step == bench.repair.step
+      } else {
+        bench.repair.has_new_gear() or bench.notebook.has_silence(step, direction)
+      }
     }
   }
 }
@@ -336,8 +341,7 @@ fn Bench.tick(edit self) {
   }
 }
 
-// A wrong theory can jump over a real click. Each step is cranked, so that isn't noted as a
-// silence.
+// Only the theory decides whether a jump is refused, so a refusal says nothing about the fault.
 fn Bench.jump(edit self, direction: Direction) {
   proved require @winding is none
 
@@ -354,12 +358,14 @@ fn Bench.jump(edit self, direction: Direction) {
   steps = jump.steps_to_click(pattern, @repair.step, direction)
   for taken in 0..steps {
     invariant @winding is none and jump.distance(old @repair.step, @repair.step, direction) == taken
-    invariant taken == 0 or has_listened_since(old @repair.step, direction, self)
+    invariant taken == 0
+      or (not @is_stumbling and has_listened_since(old @repair.step, direction, self))
 
     @crank(direction)
+    if @is_stumbling { return }
   }
 
-  if not @is_stumbling { @message = words.silence(@repair.step, direction) }
+  @message = words.silence(@repair.step, direction)
 }
 
 // The mark goes where the last click was, so it doesn't matter if the crank has overshot.

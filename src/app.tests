@@ -108,7 +108,7 @@ fn next_drawn(pattern: theory.Pattern, from: Int, direction: Direction) -> Int? 
 // `figure` is typed over the gear's real turn, and `presses` picks one to three presses of t.
 data Trial { gear: u8, figure: u8?, presses: u8, direction: Direction }
 
-test "a jump on any theory leaves what cranking would, and the real fault still fits" (
+test "a jump on any theory is cranking to its click or a real one, and the real fault still fits" (
   seed: u32,
   trials: [Trial; 8],
   is_half_mended: Bool,
@@ -143,7 +143,10 @@ test "a jump on any theory leaves what cranking would, and the real fault still 
     if bench.suspect is some(suspect)
         and bench.verdict_on(suspect) is :refuted(pattern, _) | :fits(pattern)
         and next_drawn(pattern, bench.repair.step, trial.direction) is some(step) {
-      cranked.listen(step - bench.repair.step, marks_clicks: false)
+      loop {
+        cranked.apply(:crank(trial.direction))
+        if cranked.is_stumbling or cranked.repair.step == step { break }
+      }
     }
 
     bench.apply(:jump(trial.direction))

@@ -48,7 +48,7 @@ const theory_lines = [
   ("  theory", "This row of the tape shows where it would click:"),
   ("", "◆ both ways, ► only going forward, ◄ only going back."),
   ("  [ ]", "] jumps the crank forward to the next of those, and [ jumps back,"),
-  ("", "up to 180 steps. Silences on the way count, but no click stops it."),
+  ("", "up to 180 steps. A real click stops it sooner, and silences count."),
 ]
 
 // Draws below the screen's title.

@@ -217,6 +217,13 @@ test "a jump may be 180 steps, and no longer" {
   expect player.reply_to("180]") == "No click at step 165, going forward."
 }
 
+test "a real click within reach doesn't save a jump that's too long" {
+  var player = begin(job: 1, seed: 42)
+  _ = player.line_after("fmE181t")
+  expect player.refusal_of(each("]", "["))
+    == "That theory's next click is more than 180 steps away."
+}
+
 test "a jump needs clicks on the tape, and works until the job is over" {
   var player = begin(job: 7, seed: 3)
   expect player.refusal_of("]") == "Get a theory's clicks on the tape first." and player.step() == 0
@@ -249,17 +256,17 @@ test "a jump stops a wind and ends a figure, even if it's refused" {
   expect player.press("6]8").contains("┗turn 8━")
 }
 
-test "a click that's jumped over isn't a silence, so the real fault still fits" {
+test "a click that stops a jump isn't a silence, so the real fault still fits" {
   var player = begin(job: 1, seed: 42)
   _ = player.line_after("fmE24t")
-  (key, step, way) = each(("]", 27, "forward"), ("[", -21, "back"))
+  (key, step, way) = each(("]", 15, "forward"), ("[", -9, "back"))
   expect player.reply_to(key) == stumble(step, way)
   expect player.line_after("12") == "E chipped? It fits so far."
 }
 
-test "and it can be marked, like any click that the crank has overshot" {
+test "and it can be marked, even after the next jump has landed in silence" {
   var player = begin(job: 1, seed: 42)
-  _ = player.line_after("fmE18t")
+  _ = player.line_after("fmE18t]")
   expect player.reply_to("]") == "No click at step 21, going forward."
   expect player.reply_to("m") == "Marked step 15. Gaps between your marks: 12."
 }

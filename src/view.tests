@@ -267,6 +267,7 @@ test "Space turns to the help on theories, and any key closes that" {
   expect screen.contains("t steps the chosen gear through chipped, bent, worn with its driver\n")
   expect screen.contains("d steps a hidden gear through ↻, ↺ and blank: the way that it turns\n")
   expect screen.contains("] jumps the crank forward to the next of those, and [ jumps back,\n")
+  expect screen.contains("up to 180 steps. A real click stops it sooner, and silences count.\n")
   expect player.press(each(" ", "o", "t", "]")) == bench
 }
 
