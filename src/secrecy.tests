@@ -1,11 +1,9 @@
 // A closed cover keeps its secret. Two toys with the same diagram and different faults have the
 // same screen, colors and all, until the player has heard or uncovered a difference.
-import ./app { Bench }
 import ./fault { Candidate, Fault, candidates }
-import ./notebook { Observation }
 import ./player { any_key, playing, right }
 import ./puzzle { Puzzle }
-import ./repair { Click, Sight }
+import ./repair { Click, Repair, Sight }
 import ./samples { chipped_puzzle, job_count, puzzle_for, sample_train }
 import ./train { Train }
 import ./words { letter }
@@ -22,16 +20,14 @@ fn lookalikes(puzzle: Puzzle) -> List<Puzzle> {
   })
 }
 
-// What the player has heard and uncovered. Two jumps can end on the same click, having passed
-// different silences.
-data Evidence { last_click: Click?, noted: List<Observation>, sights: List<Sight> }
+// What the player has heard and uncovered.
+data Evidence { last_click: Click?, sights: List<Sight> }
 
 // Returns none once the job is over, when there's no secret to keep.
-fn evidence(bench: Bench) -> Evidence? {
-  repair = bench.repair
+fn evidence(repair: Repair) -> Evidence? {
   if repair.outcome() is not :in_progress { return none }
   sights = List.filled_by(repair.gear_count(), gear => repair.look_at(gear))
-  Evidence { last_click: repair.last_click, noted: bench.notebook.evidence(), sights }
+  Evidence { last_click: repair.last_click, sights }
 }
 
 // Presses each key on both toys, and expects the same frames for as long as the evidence is the
@@ -41,8 +37,8 @@ fn stay_alike(one_toy: Puzzle, other_toy: Puzzle, keys: [Str]) -> Bool {
   for key in [""] + copy keys {
     var frames = (one.frame_after(key), other.frame_after(key))
     loop {
-      known = evidence(one.app.bench)
-      if known is none or known != evidence(other.app.bench) { return false }
+      known = evidence(one.app.bench.repair)
+      if known is none or known != evidence(other.app.bench.repair) { return false }
       expect frames.0.runs() == frames.1.runs()
       if one.app.bench.winding is none { break }
       for _ in 0..25 {
