@@ -1,6 +1,8 @@
 // The keys that aren't commands: asking to quit, closing the help, and those that a terminal keeps.
+import extra/tui { Key, Keystroke, Mods }
 import ./app { App }
-import ./player { Player }
+import ./player { Player, any_key }
+import ./samples { job_count }
 
 const question = "Quit? Nothing is saved. Press y to quit, or any other key to go on."
 
@@ -13,6 +15,40 @@ fn Player.wait(edit self, tenths: Int) -> Text {
     _ = @press("")
   }
 
+  @press("")
+}
+
+const named_keys: List<Key> = [
+  :enter,
+  :tab,
+  :backspace,
+  :escape,
+  :up,
+  :down,
+  :left,
+  :right,
+  :home,
+  :end,
+  :page_up,
+  :page_down,
+  :insert,
+  :delete,
+  :function(1),
+  :function(12),
+  :char('é'),
+]
+
+// Returns each key of a keyboard with these modifiers, apart from Ctrl-C, Ctrl-Z and Ctrl-L.
+fn keyboard(mods: Mods) -> List<Keystroke> {
+  keys = named_keys + List.filled_by(95, at => Key.char(Char(u8(' ') + u8(at))))
+  keys
+    .filter(key => not (mods is :ctrl and key is :char('c' | 'z' | 'l')))
+    .map(key => Keystroke { key, mods })
+}
+
+// Returns the text on the screen after this keystroke.
+fn Player.strike(edit self, stroke: Keystroke) -> Text {
+  @session.send_event(:key(stroke.key, stroke.mods))
   @press("")
 }
 
@@ -38,4 +74,47 @@ test "a wind waits while the question is up, and then goes on" {
   expect player.wait(20).contains(" step 5\n")
   expect player.reply_to("x") == "Winding forward…"
   expect player.wait(99).contains("stumbles at step 104, going forward.")
+}
+
+test "no one key on the bench ends the game" {
+  // She's typing a figure, winding, back from declining to quit, or has won or lost.
+  var before = begin(job: 1, seed: 42)
+  _ = before.press(each("", "E1", "f", "qx", "Eor", "BoCoDo"))
+  for stroke in keyboard(each(:plain, :shift, :alt, :ctrl)) {
+    var player = Player.new(before.app)
+    _ = player.strike(stroke)
+    expect not player.session.has_quit()
+  }
+}
+
+test "only y answers the question, and every other key just takes it away" {
+  var player = begin(job: 3, seed: 1)
+  before = player.press("Dr")
+  bench = player.app.bench
+  for stroke in keyboard(each(Mods.all)) {
+    if stroke == Keystroke { key: :char('y') } { continue }
+    expect player.reply_to("q") == question
+    expect player.strike(stroke) == before and player.app.bench == bench
+    expect not player.session.has_quit()
+  }
+}
+
+// She presses a key of the game, and then perhaps slips onto q and declines with another.
+data Turn { key: u8, declines_with: u8? }
+type Turns = List<Turn> where it.size <= 24
+
+test "a game goes just the same, however often she declines to quit" (seed: u32, turns: Turns) {
+  var steady = begin(job: 1 + seed % job_count, seed), clumsy = Player.new(steady.app)
+  for Turn { key, declines_with } in turns {
+    _ = steady.press(any_key[key % any_key.size])
+    _ = clumsy.press(any_key[key % any_key.size])
+    if declines_with is some(other) and clumsy.app.help_page is none {
+      expect clumsy.reply_to("q") == question
+      if clumsy.app.bench.repair.outcome() is not :mended { _ = clumsy.wait(2) }  // He'd march.
+      _ = clumsy.press(any_key[other % any_key.size])
+    }
+
+    expect clumsy.wait(1) == steady.wait(1) and clumsy.app.bench == steady.app.bench
+    expect not clumsy.session.has_quit()
+  }
 }
