@@ -18,6 +18,7 @@ None.
 12. **A jump is only quicker cranking.** It leaves the gears exactly where cranking to that step would have put them.
 13. **A refused jump goes nowhere.** It doesn't move the crank, and adds no evidence.
 14. **The crank never passes a click without showing it to me,** however I move it.
+15. **One slip of a finger on the bench never ends my game,** and declining to quit changes nothing.
 
 ## Other rules
 - Each toy has one fault.
@@ -45,5 +46,7 @@ None.
 - The steps that a jump reaches count as cranked ones do. The silent ones are evidence unless a gear is new.
 - A jump is refused for the first that applies of: the job is over, there's no verdict of "No" or "fits", a bent tooth catches only the other way, and the theory's click is more than 180 steps away, even if a real one is nearer.
 - Space turns the help to its second page. Any other key closes it.
-- In a terminal that's too small the game waits, and only quitting works.
+- On the bench, whether or not the job is over, q puts its question in place of the message. Only a plain, small y quits. Any other key, q included, takes the question away and does nothing else, so the message comes back and a figure can be continued. A wind waits meanwhile, and a mended drummer marches on.
+- Ctrl-C quits at once, Ctrl-Z suspends and Ctrl-L redraws, on the bench, in the help and at the question. None of them counts as "any other key", and nor does a paste.
+- In a terminal that's too small the game waits, and only quitting works. There q quits at once.
 - Nothing is saved. `--job` takes 1 to 8, where 8 is the first walk-in.

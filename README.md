@@ -21,7 +21,8 @@ It needs a terminal of at least 80 × 24 that shows Unicode.
 | ], [ | Jump forward or back to the theory's next click, or to a real one if that comes first |
 | o, r | Open the gear's cover, replace the gear |
 | n | Take the next toy, once this job is over |
-| ?, q | Help, quit |
+| ? | Help |
+| q, then y | Quit. Nothing is saved, so q asks first, and any other key goes on with the game |
 
 Gear A moves one tooth for each step. Gears in mesh (`><`) pass teeth at the same rate and turn opposite ways, and gears on one shaft (`══`) turn together. A toy has one fault:
 
@@ -63,5 +64,6 @@ The proofs stop at the game's state and commands. None is about a key, a word or
 - Where a theory predicts its clicks, which way it's lined up, which disagreement it names, and what it says when your pencil is wrong. Those are compared with a slow model. Examples cover what it asks you for first, and how t and d step. test/long_listen.py times the keys, and the longest jumps, after 10,000 steps each way.
 - Which reason a refused jump gives, and that a jump is free and notes no more than cranking would. Generated jumps are compared with cranking to the same step.
 - That each click that the crank reaches is on the screen, and that m marks no other.
+- That no one key on the bench ends the game, apart from Ctrl-C, and that declining to quit changes nothing. Generated games are played with and without the slips.
 - That following the advice on o and r does what it says, and that the game waits while the terminal is too small.
 - That the tape draws marks, gaps, turns and a theory's clicks on the right steps, that its notes are exact, that each message fits at its longest, and how many stars a job earns.

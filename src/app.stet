@@ -175,6 +175,7 @@ pub type App {
   pub readonly bench: Bench,
   earlier_stars: Size = 0,
   pub help_page: help.Page? = none,
+  pub is_asking_to_quit: Bool = false,
 }
   claim every method except [apply, tick, next_toy] { @bench.repair.step == old @bench.repair.step }
   claim every method except [apply, next_toy] { @bench.repair.has_same_covers(old @bench.repair) }

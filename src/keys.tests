@@ -76,6 +76,42 @@ test "a wind waits while the question is up, and then goes on" {
   expect player.wait(99).contains("stumbles at step 104, going forward.")
 }
 
+test "q asks once the job is over too, and a mended drummer marches on" {
+  (keys, is_mended) = each(("Eor", true), ("BoCoDo", false))
+  var player = begin(job: 1, seed: 42)
+  expect player.press(keys).contains("n next toy")
+  expect player.reply_to("q") == question
+  asking = player.press("")
+  expect (player.wait(3) != asking) == is_mended
+  _ = player.press("y")
+  expect player.session.has_quit()
+}
+
+test "Ctrl-Z, Ctrl-L and a paste leave the question up" {
+  var player = begin(job: 3, seed: 1)
+  asking = player.press("q")
+  expect player.press(each("\x1a", "\x0c", "\x1b[200~y\x1b[201~")) == asking
+  expect not player.session.has_quit()
+}
+
+test "in the help, q only closes it" {
+  var player = begin(job: 3, seed: 1)
+  bench = player.press("")
+  expect player.press(each("?qy", "? qy")) == bench and not player.session.has_quit()
+}
+
+test "a question that a small terminal hides waits too, and q still quits at once" {
+  var player = begin(job: 3, seed: 1)
+  asking = player.press("q")
+  player.session.resize((70, 24))
+  _ = player.press("yx")
+  player.session.resize((80, 24))
+  expect player.press("") == asking and not player.session.has_quit()
+  player.session.resize((70, 24))
+  _ = player.press("q")
+  expect player.session.has_quit()
+}
+
 test "no one key on the bench ends the game" {
   // She's typing a figure, winding, back from declining to quit, or has won or lost.
   var before = begin(job: 1, seed: 42)

@@ -10,18 +10,19 @@ with Env = FakeEnv.new(),
   Stdout, Console = FakeStdout.new(),
   Terminal = FakeTerminal.new()
 
-test "q quits, and the terminal is put back" {
-  // If the q were lost, the program would rightly keep running.
+test "q and then y quit, and the terminal is put back" {
+  // If a key were lost, the program would rightly keep running.
   run_as_written()
   Stdin.after(1s, "\x1b[C")
   Stdin.after(2s, "q")
+  Stdin.after(3s, "y")
   expect main() == 0 and Terminal.mode is :normal
   expect Stdout.out.contains("Okafor")
 }
 
-test "Ctrl-C isn't a success" {
+test "Ctrl-C isn't a success, on the bench, in the help or at the question" {
   run_as_written()
-  Stdin.after(1s, "\x03")
+  Stdin.after(1s, each("", "?", "? ", "q") + "\x03")
   expect main() == 130
 }
 
@@ -42,6 +43,6 @@ test "--job chooses where to begin, and is checked" {
   Env.arguments = ["--job", "9"]
   expect main() == 2
   Env.arguments = ["--job", "5", "--seed", "1"]
-  Stdin.after(1s, "q")
+  Stdin.after(1s, "qy")
   expect main() == 0 and Stdout.out.contains("Agathe")
 }

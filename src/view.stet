@@ -1,6 +1,6 @@
 // What the screen shows, and what each key does.
 import extra/term_ui as ui
-import extra/tui { Frame, Key, Style }
+import extra/tui { Event, Frame, Key, Keystroke, Style }
 import ./app { App, Bench, Command }
 import ./close_up
 import ./diagram
@@ -25,7 +25,9 @@ pub fn show(edit app: App) {
       frame.put_frame((frame.columns - width) / 2, (frame.rows - height) / 2, draw_screen(app))
     })
 
-    if app.help_page is none { handle_bench(edit app) } else { handle_help(edit app) }
+    if app.help_page is not none { return handle_help(edit app) }
+    if app.bench.repair.outcome() is :mended and ui.every("march", marching_beat) { app.march() }
+    if app.is_asking_to_quit { handle_question(edit app) } else { handle_bench(edit app) }
   })
 }
 
@@ -34,6 +36,11 @@ fn ask_for_room() {
   ui.label("This needs {width} × {height}.", style: styles.strong)
   ui.label("Enlarge it, or press q.")
   if ui.is_pressed(:char('q')) { ui.quit() }
+}
+
+// Returns what counts as "any key". Ctrl-C, Ctrl-Z and Ctrl-L don't, and keep their usual jobs.
+fn any_key_in(event: Event) -> Keystroke? {
+  if event is :key(:char('c' | 'z' | 'l'), :ctrl) { none } else { Keystroke.from_event(event) }
 }
 
 // Ctrl-C and Ctrl-Z keep their usual jobs.
@@ -45,12 +52,20 @@ fn handle_help(edit app: App) {
   })
 }
 
+// A wind waits, since only `handle_bench` moves it on.
+fn handle_question(edit app: App) {
+  ui.intercept_keys(event => {
+    stroke = any_key_in(event) else return false
+    if stroke == Keystroke { key: :char('y') } { ui.quit() } else { app.is_asking_to_quit = false }
+    true
+  })
+}
+
 fn handle_bench(edit app: App) {
   if app.bench.winding is not none and ui.every("wind", winding_beat) { app.tick() }
-  if app.bench.repair.outcome() is :mended and ui.every("march", marching_beat) { app.march() }
   if ui.is_pressed(:char('n')) { app.next_toy() }
   if ui.is_pressed(:char('?')) { app.help_page = :basics }
-  if ui.is_pressed(:char('q')) { ui.quit() }
+  if ui.is_pressed(:char('q')) { app.is_asking_to_quit = true }
   ui.intercept_keys(event => {
     :key(key, :plain) = event else return false
     app.apply(command_for(key) else return false)
@@ -91,13 +106,14 @@ fn draw_screen(app: App) -> Frame {
   if app.help_page is some(page) {
     help.draw(edit frame, page)
   } else {
-    draw_bench(edit frame, app.bench)
+    message = if app.is_asking_to_quit { words.quit_question } else { app.bench.remarks() }
+    draw_bench(edit frame, app.bench, message)
   }
 
   frame
 }
 
-fn draw_bench(edit frame: Frame, bench: Bench) {
+fn draw_bench(edit frame: Frame, bench: Bench, message: Str) {
   job = bench.job()
   is_mended = bench.repair.outcome() is :mended
   frame.put(1, 1, "{job.owner}: “{if is_mended { job.thanks } else { job.story }}”", styles.speech)
@@ -121,7 +137,7 @@ fn draw_bench(edit frame: Frame, bench: Bench) {
     drummer.draw(if bench.is_stumbling { :stumble } else { beat }),
   )
   frame.put_frame(1, 15, tape.draw(bench))
-  for at, line in tui.wrap([tui.Run { text: bench.remarks() }], width - 2) {
+  for at, line in tui.wrap([tui.Run { text: message }], width - 2) {
     frame.put_row(1, 21 + at, line)
   }
 

@@ -14,6 +14,8 @@ pub fn welcome(job: Job) -> Text {
   "Edda: “{job.tip}”\nPress f to wind him until he stumbles, or ? to learn how it's done."
 }
 
+pub const quit_question = "Quit? Nothing is saved. Press y to quit, or any other key to go on."
+
 pub fn click(step: Int, direction: Direction) -> Text {
   "Click! He stumbles at step {step}, going {direction.name}. Press Space to mark it."
 }

@@ -53,7 +53,7 @@ class Game:
             assert self.read(30)
 
     def quit(self):
-        os.write(self.fd, b"q")
+        os.write(self.fd, b"qy")
         try:
             while self.read(30):
                 pass
