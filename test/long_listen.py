@@ -1,6 +1,5 @@
 #!/usr/bin/env python3
 """Checks that keys stay quick after 10,000 steps each way, with a theory that has to keep up."""
-import re
 import statistics
 import time
 
@@ -10,21 +9,14 @@ STEPS = 10_000
 BURST = 50
 INSTANT = 0.1  # seconds
 
-
-def listen(game, ways):
-    """Cranks away from step 0 and home again, marking as it goes."""
-    step = 0
-    for way in ways:
-        key = "\x1b[C" if way > 0 else "\x1b[D"
-        for _ in range(STEPS // BURST):
-            step += way * BURST
-            game.press("m" + key * BURST, rf"▲.* step {step} ")
-
-
 game = Game(seed=3, job=7)
 game.press("", "step 0 ")
 game.press("D999G998ttt", r"D and G worn\? Mark a click first\.")
-listen(game, [1, -1])
+step = 0
+for way, key in [(1, "\x1b[C"), (-1, "\x1b[D")]:
+    for _ in range(STEPS // BURST):
+        step += way * BURST
+        game.press("m" + key * BURST, rf"▲.* step {step} ")
 
 # The longest rhythm, one that clicks at every step, and the real one.
 for figures, verdict in [
@@ -43,18 +35,20 @@ for figures, verdict in [
     assert wait < INSTANT
 game.quit()
 
-# The longest jumps, over steps that are all new. This toy's bent tooth is silent going forward, so
-# no click cuts them short.
+# The longest jumps, over silences that are all new. This toy clicks every 16 steps going back, and
+# never going forward, so nothing cuts those jumps short.
 game = Game(seed=0, job=4)
-game.press("", "step 0 ")
-listen(game, [-1, 1])
-game.press("H180t]", r"No click at step \d+, going forward\.")
-first = int(re.search(r"No click at step (\d+)", game.text())[1])
+game.press("b", r"▲.* step -15 ")
+game.press("mB16t", r"B chipped\?")
+for step in range(-15 - 16, -STEPS - 16, -16):
+    game.press("[m", rf"Marked step {step}\.")
+game.press("H180t", r"H chipped\?")
 waits = []
-for step in range(first + 180, STEPS, 180):
+for step in range(step + 180, 2 * STEPS, 180):
     began = time.monotonic()
     game.press("]", rf"▲.* step {step} ")
-    waits.append(time.monotonic() - began)
+    if step > 0:
+        waits.append(time.monotonic() - began)
 wait = statistics.median(waits)
 print(f"180 steps: {wait * 1000:.1f} ms a jump")
 assert wait < INSTANT
