@@ -340,3 +340,18 @@ test "however she moves the crank, she's shown each click that it reaches, and c
     expect player.app.bench.notebook.marks.all(mark => shown.has(mark.step))
   }
 }
+
+test "a jump's refusal goes at the next command" {
+  var player = begin(job: 4, seed: 0)
+  _ = player.line_after("bmH181t")
+  expect player.refusal_of("]") == "That theory's next click is more than 180 steps away."
+  expect player.reply_to("1") == ""
+
+  player = begin(job: 4, seed: 0)
+  _ = player.line_after("bm")
+  expect player.refusal_of("]") == "Get a theory's clicks on the tape first."
+  expect player.reply_to("B") == ""
+  _ = player.line_after("16ttdd")
+  expect player.refusal_of("]") == "That theory has no click going forward."
+  expect player.reply_to("d") == ""
+}
