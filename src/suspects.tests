@@ -1,7 +1,8 @@
 // Tries theories on the screen, as the player does.
 import ./app { App }
 import ./fault { Direction }
-import ./player { Player, left, playing, right }
+import ./jump
+import ./player { Player, any_key, left, playing, right }
 import ./samples { bent_puzzle, job_count, puzzle_for }
 import ./styles
 import ./words { letter }
@@ -354,4 +355,65 @@ test "a jump's refusal goes at the next command" {
   _ = player.line_after("16ttdd")
   expect player.refusal_of("]") == "That theory has no click going forward."
   expect player.reply_to("d") == ""
+}
+
+// Her keys are mostly those that a refusal depends on.
+const theory_keys = [
+  "]",
+  "[",
+  "]",
+  "[",
+  "t",
+  "d",
+  "e",
+  "1",
+  "999",
+  "\x7f",
+  "\t",
+  "m",
+  "o",
+  "r",
+  "n",
+  right,
+  left,
+]
+
+type Choices = List<u8> where it.size <= 30
+
+test "whenever the screen says why she can't jump, that's still what the jump would say" (
+  seed: u32,
+  guess: Guess,
+  choices: Choices,
+) {
+  var player = begin(job: 1 + seed % job_count, seed), last_jump = Direction.forward
+  _ = player.line_after("fmbm" + guess.keys(player.app.bench.repair.gear_count()))
+  for choice in choices {
+    key = theory_keys[choice % theory_keys.size]
+    if key is "]" | "[" {
+      last_jump = if key == "]" { :forward } else { :back }
+    }
+
+    reply = player.reply_to(key)
+    if jump.Refusal.all.any(refusal => reply.contains(words.jump_refused(refusal, last_jump))) {
+      var again = Player.new(player.app)
+      expect again.refusal_of(if last_jump is :forward { "]" } else { "[" }) == reply
+    }
+  }
+}
+
+test "after a refusal, each command says just what it would have said on a blank line" {
+  var player = begin(job: 4, seed: 0)
+  _ = player.line_after(each("bm]", "bmH181t]", "bmB16ttdd]", "bmB16ttd["))
+  refusal = player.reply_to("")
+  expect player.reply_to(each("n", "?x", "qx")) == refusal  // These aren't commands here.
+  for key in any_key.filter(key => key is not ("n" | "?")) {
+    // A wind that's stopped before its first step leaves nothing but a blank line.
+    var refused = Player.new(player.app), blank = Player.new(player.app)
+    expect refused.press(key) == blank.press("f" + key)
+  }
+}
+
+test "that the job is over stays true, and stays on the screen" {
+  var player = begin(job: 1, seed: 42)
+  expect player.reply_to("Eor]A") == "This job is over. Press n for another toy."
 }
