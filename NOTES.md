@@ -19,6 +19,7 @@ None.
 13. **A refused jump goes nowhere.** It doesn't move the crank, and adds no evidence.
 14. **The crank never passes a click without showing it to me,** however I move it.
 15. **One slip of a finger on the bench never ends my game,** and declining to quit changes nothing.
+16. **A jump's refusal is never on the screen once it's false.**
 
 ## Other rules
 - Each toy has one fault.
@@ -45,6 +46,7 @@ None.
 - ] and [ jump to the nearest step beyond the crank where the theory would click going that way, as it was lined up when the key was pressed. A real click on the way stops the jump, with the usual message. If he's silent where it lands, the message is "No click at step 9, going forward."
 - The steps that a jump reaches count as cranked ones do. The silent ones are evidence unless a gear is new.
 - A jump is refused for the first that applies of: the job is over, there's no verdict of "No" or "fits", a bent tooth catches only the other way, and the theory's click is more than 180 steps away, even if a real one is nearer.
+- A jump's refusal goes at the next command, leaving the message blank unless that command has its own. Only "This job is over" stays, since it stays true. ?, q and an n that's too early aren't commands.
 - Space turns the help to its second page. Any other key closes it.
 - On the bench, whether or not the job is over, q puts its question in place of the message. Only a plain, small y quits. Any other key, q included, takes the question away and does nothing else, so the message comes back and a figure can be continued. A wind waits meanwhile, and a mended drummer marches on.
 - Ctrl-C quits at once, Ctrl-Z suspends and Ctrl-L redraws, on the bench, in the help and at the question. None of them counts as "any other key", and nor does a paste.

@@ -62,7 +62,7 @@ The proofs stop at the game's state and commands. None is about a key, a word or
 - That the screen gives away nothing under a closed cover. Whole frames, with their colors, are compared between toys that have the same diagram and different faults.
 - That the keys give the right commands, and the screen shows the real step, stumbles, covers left, findings and verdict. Generated games are played beside a plain model of the rules.
 - Where a theory predicts its clicks, which way it's lined up, which disagreement it names, and what it says when your pencil is wrong. Those are compared with a slow model. Examples cover what it asks you for first, and how t and d step. test/long_listen.py times the keys, and the longest jumps, after 10,000 steps each way.
-- Which reason a refused jump gives, and that a jump is free and notes no more than cranking would. Generated jumps are compared with cranking to the same step.
+- Which reason a refused jump gives, that it's gone before it's false, and that a jump is free and notes no more than cranking would. Generated jumps are compared with cranking to the same step.
 - That each click that the crank reaches is on the screen, and that m marks no other.
 - That no one key on the bench ends the game, apart from Ctrl-C, and that declining to quit changes nothing. Generated games are played with and without the slips.
 - That following the advice on o and r does what it says, and that the game waits while the terminal is too small.

@@ -47,6 +47,7 @@ pub type Bench {
   pub readonly has_asked_edda: Bool = false,
   pub readonly steps_marched: Size = 0,  // in celebration, with the crank at rest
   is_typing: Bool = false,               // the last command was a digit
+  is_message_brief: Bool = false,        // any command could make it false, so it goes at the next
 }
   // No command changes the toy or its fault.
   claim every method { @repair.is_same_toy(old @repair) }
@@ -292,7 +293,8 @@ pub fn Bench.apply(edit self, command: Command) {
   claim has_obeyed(old self, command, self)
 
   count = @repair.gear_count()
-  if @winding is not none { (@winding, @message) = (none, "") }
+  if @winding is not none or @is_message_brief { @message = "" }
+  (@winding, @is_message_brief) = (none, false)
   match command {
     :crank(direction) => @crank(direction)
     :wind(direction) => {
@@ -302,7 +304,10 @@ pub fn Bench.apply(edit self, command: Command) {
     :jump(direction) => {
       // Stopping the wind made no difference to the verdict.
       proof if @suspect is some(suspect) { a_theory_never_peeks(old self, self, suspect) }
-      @jump(direction) catch refusal { @message = words.jump_refused(refusal, direction) }
+      @jump(direction) catch refusal {
+        @message = words.jump_refused(refusal, direction)
+        @is_message_brief = refusal is not :job_is_over
+      }
     }
     :mark => @mark()
     :select(gear) => if gear < count { @selected = gear }

@@ -150,7 +150,8 @@ test "a jump on any theory is cranking to its click or a real one, and the real 
     }
 
     bench.apply(:jump(trial.direction))
-    expect bench == Bench { ..cranked, message: bench.message }
+    expect bench
+      == Bench { ..cranked, message: bench.message, is_message_brief: bench.is_message_brief }
 
     bench.type_figure(toy.train.gears[gear].turn())
     bench.apply(:mark)
