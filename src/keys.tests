@@ -154,3 +154,10 @@ test "a game goes just the same, however often she declines to quit" (seed: u32,
     expect not clumsy.session.has_quit()
   }
 }
+
+test "Backspace rubs out the figure on a terminal where it sends Ctrl-H" {
+  var player = begin(job: 3, seed: 1)
+  before = player.press("D")
+  expect player.press("28").contains("┗turn 28━")
+  expect player.press("\x08") == before
+}
