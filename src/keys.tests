@@ -161,3 +161,25 @@ test "Backspace rubs out the figure on a terminal where it sends Ctrl-H" {
   expect player.press("28").contains("┗turn 28━")
   expect player.press("\x08") == before
 }
+
+// Each of these is one key, in all the ways that terminals send it. Delete does as Backspace does.
+const spellings: List<List<Text>> = [
+  ["\x7f", "\x08", "\x1b[3~"],
+  ["\x1b[A", "\x1bOA"],
+  ["\x1b[B", "\x1bOB"],
+  ["\x1b[C", "\x1bOC"],
+  ["\x1b[D", "\x1bOD"],
+]
+
+test "a key does the same on the bench however the terminal sends it" {
+  // She's typing a figure, winding, has been advised or refused, or has won.
+  var before = begin(job: 1, seed: 42)
+  _ = before.press(each("E1", "E1f", "E1r", "E1]", "E1or"))
+  benches = each(spellings).map(bytes => {
+    var player = Player.new(before.app)
+    _ = player.press(bytes)
+    player.app.bench
+  })
+
+  expect benches[0] != before.app.bench and benches.all(bench => bench == benches[0])
+}
