@@ -35,7 +35,7 @@ None.
 - Advice to press o or r is given only when that would work, and goes at the next command.
 - In job 4, a bent tooth on another hidden gear would make the same gaps, so the direction is needed.
 - Only clicks can be marked. A pencilled figure runs from 1 to 999, and isn't checked.
-- d steps a hidden gear through ↻, ↺ and blank, and is refused on a gear that shows. Edda's answer about a hidden gear pencils its direction too. Backspace rubs out only the figure.
+- d steps a hidden gear through ↻, ↺ and blank, and is refused on a gear that shows. Edda's answer about a hidden gear pencils its direction too. Backspace rubs out only the figure, whether it sends 0x7F or Ctrl-H, and so does Delete.
 - t steps the chosen gear through chipped, bent, worn with its driver (if they mesh) and no theory, and begins again at chipped on another gear. There's one theory at a time, and it's free. It's put away when the job ends, and t is then refused.
 - t, d, [ and ] stop a wind and end the figure that's being typed, as any other command does, even if they're refused.
 - A theory goes by the real turn and direction of a gear that shows, and by the pencil for a hidden one. Each side of a box is a quarter turn from the next. Only a bent tooth needs a direction.

@@ -67,7 +67,12 @@ fn handle_bench(edit app: App) {
   if ui.is_pressed(:char('?')) { app.help_page = :basics }
   if ui.is_pressed(:char('q')) { app.is_asking_to_quit = true }
   ui.intercept_keys(event => {
-    :key(key, :plain) = event else return false
+    key: Key = match event {
+      :key(plain, :plain) => plain
+      :key(:char('h'), :ctrl) => :backspace  // as some terminals send it
+      else => return false
+    }
+
     app.apply(command_for(key) else return false)
     true
   })
