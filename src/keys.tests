@@ -183,3 +183,17 @@ test "a key does the same on the bench however the terminal sends it" {
 
   expect benches[0] != before.app.bench and benches.all(bench => bench == benches[0])
 }
+
+test "Shift-Tab, Shift-→, Alt-x and Ctrl-A close either page of the help" {
+  var player = begin(job: 3, seed: 1)
+  bench = player.press("")
+  expect player.press(each("?", "? ")).contains("goes back to the bench.")
+  expect player.press(each("\x1b[Z", "\x1b[1;2C", "\x1bx", "\x01")) == bench
+  expect player.app.bench.selected == 0 and player.app.bench.repair.step == 0
+}
+
+test "and so does Backspace as Ctrl-H, which leaves the figure alone" {
+  var player = begin(job: 3, seed: 1)
+  bench = player.press("D28\x0828")
+  expect bench.contains("┗turn 28━") and player.press("?\x08") == bench
+}
