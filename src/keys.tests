@@ -87,13 +87,6 @@ test "q asks once the job is over too, and a mended drummer marches on" {
   expect player.session.has_quit()
 }
 
-test "Ctrl-Z, Ctrl-L and a paste leave the question up" {
-  var player = begin(job: 3, seed: 1)
-  asking = player.press("q")
-  expect player.press(each("\x1a", "\x0c", "\x1b[200~y\x1b[201~")) == asking
-  expect not player.session.has_quit()
-}
-
 test "in the help, q only closes it" {
   var player = begin(job: 3, seed: 1)
   bench = player.press("")
@@ -196,4 +189,33 @@ test "and so does Backspace as Ctrl-H, which leaves the figure alone" {
   var player = begin(job: 3, seed: 1)
   bench = player.press("D28\x0828")
   expect bench.contains("┗turn 28━") and player.press("?\x08") == bench
+}
+
+test "every key closes the help and does nothing else, but for Space on its first page" {
+  var player = begin(job: 3, seed: 1)
+  before = player.press("D28f")
+  bench = player.app.bench
+  opening = each("?", "? ")
+  for stroke in keyboard(each(Mods.all)) {
+    if opening == "?" and stroke == Keystroke { key: :char(' ') } { continue }
+    expect player.press(opening).contains("goes back to the bench.")
+    expect player.strike(stroke) == before and player.app.bench == bench
+    expect not player.session.has_quit()
+  }
+}
+
+test "the keypad's keys count as any key too, though tui has no names for them" {
+  var player = begin(job: 3, seed: 1)
+  bench = player.press("")
+  expect player.press(each("?", "? ", "q")) != bench
+
+  // These are its middle key on three terminals, that with Shift, and its 1 in application mode.
+  expect player.press(each("\x1b[E", "\x1bOE", "\x1b[G", "\x1b[1;2E", "\x1bOq")) == bench
+}
+
+test "Ctrl-Z, Ctrl-L, a paste and a terminal's reports don't" {
+  var player = begin(job: 3, seed: 1)
+  before = player.press(each("?", "? ", "q"))
+  bytes = each("\x1a", "\x0c", "\x1b[200~y\x1b[201~", "\x1b[I", "\x1b[?1;2c")
+  expect player.press(bytes) == before and not player.session.has_quit()
 }
