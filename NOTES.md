@@ -47,7 +47,7 @@ None.
 - The steps that a jump reaches count as cranked ones do. The silent ones are evidence unless a gear is new.
 - A jump is refused for the first that applies of: the job is over, there's no verdict of "No" or "fits", a bent tooth catches only the other way, and the theory's click is more than 180 steps away, even if a real one is nearer.
 - A jump's refusal goes at the next command, leaving the message blank unless that command has its own. Only "This job is over" stays, since it stays true. ?, q and an n that's too early aren't commands.
-- Space turns the help to its second page. Any other key closes it.
+- Space turns the help to its second page. Any other key closes it and does nothing else, even q, or one with Shift, Alt or Ctrl.
 - On the bench, whether or not the job is over, q puts its question in place of the message. Only a plain, small y quits. Any other key, q included, takes the question away and does nothing else, so the message comes back and a figure can be continued. A wind waits meanwhile, and a mended drummer marches on.
 - Ctrl-C quits at once, Ctrl-Z suspends and Ctrl-L redraws, on the bench, in the help and at the question. None of them counts as "any other key", and nor does a paste.
 - In a terminal that's too small the game waits, and only quitting works. There q quits at once.

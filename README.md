@@ -65,5 +65,6 @@ The proofs stop at the game's state and commands. None is about a key, a word or
 - Which reason a refused jump gives, that it's gone before it's false, and that a jump is free and notes no more than cranking would. Generated jumps are compared with cranking to the same step.
 - That each click that the crank reaches is on the screen, and that m marks no other.
 - That no one key on the bench ends the game, apart from Ctrl-C, and that declining to quit changes nothing. Generated games are played with and without the slips.
+- That any key closes the help, and that Backspace works as 0x7F or Ctrl-H.
 - That following the advice on o and r does what it says, and that the game waits while the terminal is too small.
 - That the tape draws marks, gaps, turns and a theory's clicks on the right steps, that its notes are exact, that each message fits at its longest, and how many stars a job earns.

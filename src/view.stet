@@ -1,6 +1,6 @@
 // What the screen shows, and what each key does.
 import extra/term_ui as ui
-import extra/tui { Event, Frame, Key, Keystroke, Style }
+import extra/tui { Event, Frame, Key, Style }
 import ./app { App, Bench, Command }
 import ./close_up
 import ./diagram
@@ -38,25 +38,35 @@ fn ask_for_room() {
   if ui.is_pressed(:char('q')) { ui.quit() }
 }
 
-// Returns what counts as "any key". Ctrl-C, Ctrl-Z and Ctrl-L don't, and keep their usual jobs.
-fn any_key_in(event: Event) -> Keystroke? {
-  if event is :key(:char('c' | 'z' | 'l'), :ctrl) { none } else { Keystroke.from_event(event) }
+// Returns whether this counts as "any key". Ctrl-C, Ctrl-Z and Ctrl-L keep their usual jobs.
+fn is_any_key(event: Event) -> Bool {
+  match event {
+    :key(:char('c' | 'z' | 'l'), :ctrl) => false
+    :key(_, _) => true
+    :unknown(bytes) => is_from_keypad(bytes)
+    else => false
+  }
 }
 
-// Ctrl-C and Ctrl-Z keep their usual jobs.
+// tui has no name for the keypad's middle key, or for most of its keys in application mode.
+fn is_from_keypad(bytes: [u8]) -> Bool {
+  bytes.starts_with("\x1bO") or (bytes.starts_with("\x1b[") and bytes.last() is some('E' | 'G'))
+}
+
 fn handle_help(edit app: App) {
-  ui.intercept_keys(event => {
-    :key(key, :plain) = event else return false
-    app.help_page = if app.help_page == :basics and key is :char(' ') { :theories } else { none }
+  ui.on_event(event => {
+    if not is_any_key(event) { return false }
+    turns_page = app.help_page == :basics and event is :key(:char(' '), :plain)
+    app.help_page = if turns_page { :theories } else { none }
     true
   })
 }
 
 // A wind waits, since only `handle_bench` moves it on.
 fn handle_question(edit app: App) {
-  ui.intercept_keys(event => {
-    stroke = any_key_in(event) else return false
-    if stroke == Keystroke { key: :char('y') } { ui.quit() } else { app.is_asking_to_quit = false }
+  ui.on_event(event => {
+    if not is_any_key(event) { return false }
+    if event is :key(:char('y'), :plain) { ui.quit() } else { app.is_asking_to_quit = false }
     true
   })
 }
