@@ -1,7 +1,7 @@
 import ./fault { candidates }
 import ./model
 import ./notebook { Observation }
-import ./samples { job_count, puzzle_for, worn_puzzle }
+import ./samples { job_for, puzzle_for, worn_puzzle }
 
 fn Bench.apply_all(edit self, commands: [Command]) {
   for command in commands { @apply(command) }
@@ -64,7 +64,7 @@ test "the real fault fits, however she cranks and marks, and even half mended" (
   before_opening: Stretches,
   after_opening: Stretches,
 ) {
-  toy = puzzle_for(seed, 1 + seed % job_count)
+  toy = puzzle_for(job: job_for(seed), seed)
   culprit = toy.fault.candidate
   var bench = Bench.new(1, Repair.new(toy))
   bench.do_the_sums()
@@ -86,7 +86,7 @@ test "the real fault fits, however she cranks and marks, and even half mended" (
 }
 
 test "360 steps there and back leave only the real fault fitting" (seed: u32, start: i8) {
-  toy = puzzle_for(seed, 1 + seed % job_count)
+  toy = puzzle_for(job: job_for(seed), seed)
   var bench = Bench.new(1, Repair.new(toy))
   bench.do_the_sums()
   bench.listen(start, marks_clicks: false)
@@ -113,7 +113,7 @@ test "a jump on any theory is cranking to its click or a real one, and the real 
   trials: [Trial; 8],
   is_half_mended: Bool,
 ) {
-  toy = puzzle_for(seed, 1 + seed % job_count)
+  toy = puzzle_for(job: job_for(seed), seed)
   culprit = toy.fault.candidate
   var bench = Bench.new(1, Repair.new(toy))
   bench.do_the_sums()

@@ -8,7 +8,7 @@ import ./fault { Direction }
 import ./model
 import ./puzzle { Puzzle }
 import ./repair { Repair }
-import ./samples { job_count, puzzle_for }
+import ./samples { job_count, job_for, puzzle_for }
 import ./words { letter }
 import ./workshop
 
@@ -94,7 +94,7 @@ fn ripple(picture: Str, times: Int) -> F64 {
 const stops = [0, 1, 2, 3, 5, 8, 13, 50, 131, -1, -2, -7, -22, -125]
 
 test "each gear's box has the model's direction, turn and nearest arrow" {
-  puzzle = puzzle_for(each(0..3), each(1..=job_count))
+  puzzle = puzzle_for(job: each(1..=job_count), seed: each(0..3))
   var bench = laid_bare(puzzle)
   for step in stops {
     bench.crank_to(step)
@@ -114,7 +114,7 @@ test "each gear's box has the model's direction, turn and nearest arrow" {
 }
 
 test "the wheel in the close-up turns as the model's does" {
-  puzzle = puzzle_for(0, each(1, 4, job_count))
+  puzzle = puzzle_for(job: each(1, 4, job_count), seed: 0)
   for gear in 0..puzzle.train.gears.size {
     var bench = laid_bare(puzzle)
     bench.apply(:select(gear))
@@ -130,7 +130,7 @@ test "the wheel in the close-up turns as the model's does" {
 }
 
 test "a damaged tooth leaves a mesh at a click, and goes round as the model's does" {
-  puzzle = puzzle_for(each(0..2), each(1..=job_count))
+  puzzle = puzzle_for(job: each(1..=job_count), seed: each(0..2))
   click = List.filled_by(180, step => step).first_where(step => {
     Direction.all.any(direction => puzzle.fault.clicks(puzzle.train, step, direction))
   }) else panic("it never clicks")
@@ -158,7 +158,7 @@ test "a damaged tooth leaves a mesh at a click, and goes round as the model's do
 }
 
 test "the close-up names each gear in mesh, on its side" {
-  puzzle = puzzle_for(0, each(1..=job_count))
+  puzzle = puzzle_for(job: each(1..=job_count), seed: 0)
   cells = workshop.layout(puzzle.train)
   var bench = laid_bare(puzzle)
   for gear, cell in cells {
@@ -175,7 +175,7 @@ test "the close-up names each gear in mesh, on its side" {
 }
 
 test "the wheel in the close-up has the gear's number of teeth" (seed: u32, step: i8) {
-  puzzle = puzzle_for(seed, 1 + seed % job_count)
+  puzzle = puzzle_for(job: job_for(seed), seed)
   var bench = laid_bare(puzzle)
   bench.crank_to(step)
   for at, gear in puzzle.train.gears {
@@ -205,7 +205,7 @@ fn links(picture: Str) -> Map<(Char, Char), Text> {
 }
 
 test "the diagram joins each gear to its driver by the right sign, and to no other" (seed: u32) {
-  puzzle = puzzle_for(seed, 1 + seed % job_count)
+  puzzle = puzzle_for(job: job_for(seed), seed)
   var expected = Map<(Char, Char), Text>()
   for at, gear in puzzle.train.gears {
     :mesh(driver, side) | :shaft(driver, side) = gear.drive else continue

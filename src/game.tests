@@ -1,10 +1,9 @@
 // Plays generated games on the screen, beside a plain model of the rules.
-import ./app { App }
 import ./fault { Direction }
 import ./jobs
-import ./player { Player, left, right }
+import ./player { begin, left, right }
 import ./puzzle { Puzzle }
-import ./samples { job_count, puzzle_for }
+import ./samples { job_count, job_for, puzzle_for }
 import ./words { letter }
 
 // `damage` picks one of the damaged gears, so that games are won as well as lost.
@@ -122,10 +121,10 @@ fn check_answer(model: Model, gear: Size, answer: Str) {
   }
 }
 
-fn check_game(seed: u32, number: Int, moves: [Move]) {
+fn check_game(number: Int, seed: u32, moves: [Move]) {
   job = jobs.job(number)
-  var player = Player.new(App.new(seed, number))
-  var model = Model { puzzle: puzzle_for(seed, number), covers_allowed: job.covers_allowed }
+  var player = begin(job: number, seed)
+  var model = Model { puzzle: puzzle_for(job: number, seed), covers_allowed: job.covers_allowed }
   for move in moves {
     (was_won, was_lost, covers_before) = (model.is_won(), model.is_lost(), model.covers_left())
     _ = player.press(model.play(move))
@@ -183,7 +182,7 @@ fn check_game(seed: u32, number: Int, moves: [Move]) {
 }
 
 test "the screen follows the rules, whatever is played" (seed: u32, moves: Moves) {
-  check_game(seed, 1 + seed % job_count, moves)
+  check_game(job_for(seed), seed, moves)
 }
 
 test "and when each job is won, lost or left half mended" {
@@ -196,7 +195,7 @@ test "and when each job is won, lost or left half mended" {
     List.filled_by(6, gear => Move.open(:gear(u8(gear)))),
     [:open(first), :replace(first), :open(:gear(1)), :open(:gear(2)), :open(:gear(3))],
   )
-  check_game(each(0, 1), each(1..=job_count), listen + ending + listen)
+  check_game(each(1..=job_count), seed: each(0, 1), moves: listen + ending + listen)
 }
 
 test "and when Edda is asked about every gear, at each stage of a job" {
@@ -206,5 +205,6 @@ test "and when Edda is asked about every gear, at each stage of a job" {
     [:open(first), :open(second), :replace(second), :replace(first)],
     List.filled_by(6, gear => Move.open(:gear(u8(gear)))),
   )
-  check_game(2, each(1..=job_count), ask_all + stages.flat_map(move => [move] + ask_all))
+  moves = ask_all + stages.flat_map(move => [move] + ask_all)
+  check_game(each(1..=job_count), seed: 2, moves)
 }

@@ -1,12 +1,9 @@
 // The keys that aren't commands: asking to quit, closing the help, and those that a terminal keeps.
 import extra/tui { Key, Keystroke, Mods }
-import ./app { App }
-import ./player { Player, any_key }
-import ./samples { job_count }
+import ./player { Player, any_key, begin }
+import ./samples { job_for }
 
 const question = "Quit? Nothing is saved. Press y to quit, or any other key to go on."
-
-fn begin(job: Int, seed: u32) -> Player { Player.new(App.new(seed, job)) }
 
 // Lets this many tenths of a second pass, and returns the screen.
 fn Player.wait(edit self, tenths: Int) -> Text {
@@ -133,7 +130,7 @@ data Turn { key: u8, declines_with: u8? }
 type Turns = List<Turn> where it.size <= 24
 
 test "a game goes just the same, however often she declines to quit" (seed: u32, turns: Turns) {
-  var steady = begin(job: 1 + seed % job_count, seed), clumsy = Player.new(steady.app)
+  var steady = begin(job: job_for(seed), seed), clumsy = Player.new(steady.app)
   for Turn { key, declines_with } in turns {
     _ = steady.press(any_key[key % any_key.size])
     _ = clumsy.press(any_key[key % any_key.size])

@@ -3,7 +3,7 @@
 import ./fault { Direction, Kind }
 import ./jobs
 import ./puzzle { Puzzle }
-import ./samples { job_count, puzzle_for }
+import ./samples { job_count, job_for, puzzle_for }
 import ./train { Train }
 
 // Angles are in units of which this many make a turn, so that every gear's speed is a whole number.
@@ -73,7 +73,7 @@ fn heard(puzzle: Puzzle, direction: Direction) -> List<Int> {
 }
 
 test "every gear stands at the model's angle" (seed: u32, step: i32) {
-  train = puzzle_for(seed, 1 + seed % job_count).train
+  train = puzzle_for(job: job_for(seed), seed).train
   for at, speed in speeds(train) {
     gear = train.gears[at]
     angle = exact_quotient(full_turn, gear.turn()) * gear.position(step)
@@ -82,7 +82,7 @@ test "every gear stands at the model's angle" (seed: u32, step: i32) {
 }
 
 test "the fault's candidate explains what's heard, and no other does" (seed: u32) {
-  puzzle = puzzle_for(seed, 1 + seed % job_count)
+  puzzle = puzzle_for(job: job_for(seed), seed)
   forward = heard(puzzle, :forward)
   back = heard(puzzle, :back)
   expect not forward.is_empty() or not back.is_empty()
@@ -110,7 +110,7 @@ fn needs_the_direction(puzzle: Puzzle) -> Bool {
 }
 
 test "job 4's look-alike is under a cover, and really has the same gaps" {
-  expect needs_the_direction(puzzle_for(each(0, 657), 4))
+  expect needs_the_direction(puzzle_for(job: 4, seed: each(0, 657)))
 }
 
 // Returns the different gaps in a rhythm.
@@ -121,7 +121,7 @@ fn gap_sizes(distances: [Int]) -> Set<Int> {
 test "each job's toy has the rhythm that its owner and Edda speak of" (seed: u32) {
   number = each(1..=job_count)
   job = jobs.job(number)
-  puzzle = puzzle_for(seed, number)
+  puzzle = puzzle_for(job: number, seed)
   (forward, back) = (heard(puzzle, :forward), heard(puzzle, :back))
   gears = List.filled_by(puzzle.train.gears.size, gear => Size(gear))
   damaged = gears.filter(gear => puzzle.damaged_tooth(gear) is not none)

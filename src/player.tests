@@ -39,6 +39,9 @@ pub data Player { app: App, session: ui.Session }
 
 pub fn Player.new(take app: App) -> Player { Player { app, session: ui.Session.new((80, 24)) } }
 
+// Returns a player who has just run `--job JOB --seed SEED`.
+pub fn begin(job: Int, seed: u32) -> Player { Player.new(App.new(seed, job)) }
+
 pub fn playing(take puzzle: Puzzle) -> Player { Player.new(App.with_toy(Repair.new(puzzle))) }
 
 // Returns the screen, with its styles, after these keys are typed.

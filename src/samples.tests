@@ -46,8 +46,11 @@ pub fn bent_puzzle() -> Puzzle {
 // The regular jobs and the first walk-in.
 pub const job_count = jobs.regular_count + 1
 
-// Returns the toy that `--job NUMBER --seed SEED` begins with.
-pub fn puzzle_for(seed: Int, number: Int) -> Puzzle {
+// Picks one of those, so that a test of generated seeds tries every kind of job.
+pub fn job_for(seed: u32) -> Int { 1 + seed % job_count }
+
+// Returns the toy that `--job JOB --seed SEED` begins with.
+pub fn puzzle_for(job: Int, seed: Int) -> Puzzle {
   var rng = random.new(seed)
-  workshop.make_puzzle(edit rng, jobs.job(number))
+  workshop.make_puzzle(edit rng, jobs.job(job))
 }

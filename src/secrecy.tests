@@ -4,7 +4,7 @@ import ./fault { Candidate, Fault, candidates }
 import ./player { any_key, playing, right }
 import ./puzzle { Puzzle }
 import ./repair { Click, Repair, Sight }
-import ./samples { chipped_puzzle, job_count, puzzle_for, sample_train }
+import ./samples { chipped_puzzle, job_count, job_for, puzzle_for, sample_train }
 import ./train { Train }
 import ./words { letter }
 
@@ -58,7 +58,7 @@ fn keys_for(choices: [u8]) -> List<Text> {
 }
 
 test "no gear gives its fault away, whatever is asked of it" {
-  puzzle = puzzle_for(0, each(1..=job_count))
+  puzzle = puzzle_for(job: each(1..=job_count), seed: 0)
   others = lookalikes(puzzle)
   expect not others.is_empty()
 
@@ -93,7 +93,7 @@ test "nor does a jump, or its refusal" {
 }
 
 test "a sound gear that's uncovered tells nothing of the others" {
-  puzzle = puzzle_for(0, each(5..=job_count))
+  puzzle = puzzle_for(job: each(5..=job_count), seed: 0)
   gears = List.filled_by(puzzle.train.gears.size, gear => Size(gear))
   hidden = gears.filter(gear => not puzzle.windows.has(gear))
   sound = hidden.first_where(gear => puzzle.damaged_tooth(gear) is none) else panic("none is sound")
@@ -136,7 +136,7 @@ test "a chipped toy and a bent one look alike under any keys" (choices: List<u8>
 }
 
 test "the workshop's toys look alike under any keys" (seed: u32, pick: u8, choices: List<u8>) {
-  puzzle = puzzle_for(seed, 1 + seed % job_count)
+  puzzle = puzzle_for(job: job_for(seed), seed)
   others = lookalikes(puzzle)
   if others.is_empty() { return }
   _ = stay_alike(puzzle, others[pick % others.size], keys_for(choices))

@@ -1,13 +1,10 @@
 // Tries theories on the screen, as the player does.
-import ./app { App }
 import ./fault { Direction }
 import ./jump
-import ./player { Player, any_key, left, playing, right }
-import ./samples { bent_puzzle, job_count, puzzle_for }
+import ./player { Player, any_key, begin, left, playing, right }
+import ./samples { bent_puzzle, job_for, puzzle_for }
 import ./styles
 import ./words { letter }
-
-fn begin(job: Int, seed: u32) -> Player { Player.new(App.new(seed, job)) }
 
 // Types each key, and lets each winding finish. Returns the line above the tape.
 fn Player.line_after(edit self, keys: Str) -> Text {
@@ -319,7 +316,7 @@ test "however she moves the crank, she's shown each click that it reaches, and c
   seed: u32,
   rounds: [(Guess, [u8; 3]); 4],
 ) {
-  toy = puzzle_for(seed, 1 + seed % job_count)
+  toy = puzzle_for(job: job_for(seed), seed)
   var player = playing(toy), shown = Set<Int>()
   keys = ["f", "m", "b", "m"] + rounds.flat_map(((guess, moves)) => {
     [guess.keys(toy.train.gears.size)]
@@ -385,7 +382,7 @@ test "whenever the screen says why she can't jump, that's still what the jump wo
   guess: Guess,
   choices: Choices,
 ) {
-  var player = begin(job: 1 + seed % job_count, seed), last_jump = Direction.forward
+  var player = begin(job: job_for(seed), seed), last_jump = Direction.forward
   _ = player.line_after("fmbm" + guess.keys(player.app.bench.repair.gear_count()))
   for choice in choices {
     key = theory_keys[choice % theory_keys.size]

@@ -37,7 +37,7 @@ test "only a gap of whole turns is in bold" {
 }
 
 test "at any scale, a mark is over the crank, and a damaged gear's turns line up with the clicks" {
-  puzzle = puzzle_for(each(0..4), each(1..=job_count))
+  puzzle = puzzle_for(job: each(1..=job_count), seed: each(0..4))
   damaged = puzzle.fault.candidate.gear
   for direction in Direction.all {
     var game = App.with_toy(Repair.new(puzzle)), clicks = List<Int>()

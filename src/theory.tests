@@ -1,7 +1,7 @@
 import ./fault { candidates }
 import ./model
 import ./repair { Click }
-import ./samples { job_count, puzzle_for, sample_train }
+import ./samples { job_for, puzzle_for, sample_train }
 
 fn click(step: Int, direction: Direction = :forward) -> Observation {
   Observation { step, direction, is_click: true }
@@ -90,7 +90,7 @@ test "every verdict is a slow model's, whatever is pencilled and heard" (
   pencil: [(ShortTurn, Bool); 11],
   notes: List<(NearStep, Direction, Bool)>,
 ) {
-  train = puzzle_for(seed, 1 + seed % job_count).train
+  train = puzzle_for(job: job_for(seed), seed).train
   beliefs = pencil[..train.gears.size].map(((turn, is_clockwise)) => Belief { turn, is_clockwise })
   evidence = notes.map(((step, direction, is_click)) => Observation { step, direction, is_click })
   for suspect in candidates(train) {

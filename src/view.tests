@@ -1,9 +1,9 @@
 import random
 import ./fault { Candidate, Direction }
 import ./jobs
-import ./player { Player, any_key, down, left, playing, right, up }
+import ./player { Player, any_key, begin, down, left, playing, right, up }
 import ./puzzle { Puzzle }
-import ./samples { bent_puzzle, chipped_puzzle, job_count, puzzle_for, worn_puzzle }
+import ./samples { bent_puzzle, chipped_puzzle, job_count, job_for, puzzle_for, worn_puzzle }
 import ./styles
 import ./train { Train }
 import ./words { letter }
@@ -43,8 +43,8 @@ test "a gear is chosen by arrow or by letter" {
 }
 
 test "every job's story and tip fit on the screen" {
-  number = each(1..=jobs.regular_count + 1)
-  var player = Player.new(App.new(1, number))
+  number = each(1..=job_count)
+  var player = begin(job: number, seed: 1)
   screen = player.press("")
   expect screen.contains("{jobs.job(number).story}”")
   expect " {jobs.job(number).owner}: “{jobs.job(number).thanks}”".char_count() <= width
@@ -89,7 +89,7 @@ test "the game waits, just as it was, until the terminal is large enough again" 
   seen: List<u8>,
   unseen: List<u8>,
 ) {
-  var player = Player.new(App.new(seed, 1 + seed % job_count))
+  var player = begin(job: job_for(seed), seed)
   player.type_keys(seen)
   before = player.frame_after("").runs()
 
@@ -169,7 +169,7 @@ test "a pencilled figure is the player's own, right or wrong" {
 }
 
 test "d pencils a hidden gear's direction, which Backspace leaves alone" {
-  var player = Player.new(App.new(3, 7))
+  var player = begin(job: 7, seed: 3)
   expect player.reply_to("Ad") == "A is in plain sight, so its direction is already on the diagram."
   expect player.press("D16d").contains("┗turn 16━┛")
   screen = player.press("\x7f")
@@ -280,7 +280,7 @@ test "whatever is pressed, every mark is a click and every message fits" (
   seed: u32,
   choices: List<u8>,
 ) {
-  var player = Player.new(App.new(seed, 1 + seed % (jobs.regular_count + 1)))
+  var player = begin(job: job_for(seed), seed)
   for choice in choices.first_items(40) {
     _ = player.press(any_key[choice % any_key.size])
     while player.app.bench.winding is not none { player.app.tick() }
@@ -333,7 +333,7 @@ test "doing as the screen advises does what it says, to the gear that it names" 
   seed: u32,
   picks: Picks,
 ) {
-  puzzle = puzzle_for(seed, 1 + seed % job_count)
+  puzzle = puzzle_for(job: job_for(seed), seed)
   var player = playing(puzzle)
   for pick in picks {
     screen = player.press(match pick {
@@ -365,7 +365,7 @@ test "the second worn gear doesn't send her looking for a third" {
 }
 
 test "a drummer who goes home stumbling really does stumble" {
-  var player = Player.new(App.new(3, 7))
+  var player = begin(job: 7, seed: 3)
   expect player.press("DorEo").contains("he goes home stumbling.")
   expect player.press("Dr").contains("This job is over.")
   expect player.wind("f").contains("stumbles at step 104,")
@@ -373,7 +373,7 @@ test "a drummer who goes home stumbling really does stumble" {
 
 test "the stars add up over a day of jobs won and lost" (seed: u32, plans: [(Bool, Bool); 9]) {
   // The toys come from one stream of numbers, so the test can make the same ones.
-  var player = Player.new(App.new(seed, 1)), rng = random.new(seed), number = 1, total = 0
+  var player = begin(job: 1, seed), rng = random.new(seed), number = 1, total = 0
   for (loses, asks_edda) in plans {
     puzzle = workshop.make_puzzle(edit rng, jobs.job(number))
     gears = List.filled_by(puzzle.train.gears.size, gear => Size(gear))
@@ -408,7 +408,7 @@ test "he stumbles on the screen at the fault's clicks, and at no other step" {
 }
 
 test "r on the first worn gear doesn't take away the click that leads to the second" {
-  var player = Player.new(App.new(3, 7))
+  var player = begin(job: 7, seed: 3)
   expect player.reply_to("Do")
     == "D has a worn tooth, so a gear that it meshes with has one too. Crank to watch it come round."
   expect player.reply_to("r")
@@ -421,7 +421,7 @@ test "r on the first worn gear doesn't take away the click that leads to the sec
 }
 
 test "once both worn gears are found, one new gear stops the click and the second mends him" {
-  var player = Player.new(App.new(3, 7))
+  var player = begin(job: 7, seed: 3)
   for keys in ["Dorf", "f"] { _ = player.wind(keys) }
   screen = player.press("Go")
   expect screen.contains("G has the other worn tooth.") and screen.contains("press r to replace G.")
@@ -431,7 +431,7 @@ test "once both worn gears are found, one new gear stops the click and the secon
 }
 
 test "an open cover on a sound gear doesn't count as finding the worn partner" {
-  var player = Player.new(App.new(0, 5))
+  var player = begin(job: 5, seed: 0)
   expect player.press("CoBoCr")
     .contains("Find C's worn partner first. A new gear now would hide the click.")
   expect player.press("EoCrEr").contains("Rat-a-tat-tat! ★★☆")

@@ -1,9 +1,8 @@
 import extra/tui
-import ./app { App }
 import ./fault { Candidate, candidates }
 import ./jobs
 import ./model
-import ./player { Player, playing }
+import ./player { begin, playing }
 import ./repair { Click }
 import ./samples { bent_puzzle, chipped_puzzle, job_count, puzzle_for, sample_train, worn_puzzle }
 
@@ -24,7 +23,7 @@ fn slowest_train() -> Train {
 }
 
 test "Edda's answer ends on the screen, direction and all" {
-  var player = playing(puzzle_for(31, 6))
+  var player = playing(puzzle_for(job: 6, seed: 31))
   expect player.press("Ie").contains("It turns clockwise as you crank forward.”")
 }
 
@@ -37,7 +36,7 @@ test "Edda's longest sums fit" {
 test "every gear's sum fits, and so does every candidate's diagnosis" {
   number = each(1..=job_count)
   for seed in 0..40 {
-    train = puzzle_for(seed, number).train
+    train = puzzle_for(job: number, seed).train
     for gear in 0..train.gears.size { expect fits(working(train, gear)) }
     for candidate in candidates(train) {
       fault = candidate.engaged_at(train, 0) else panic("every gear starts on a tooth")
@@ -87,7 +86,7 @@ test "what's said at an open cover fits" {
 }
 
 test "Edda gives the model's turn and direction for every gear, and her sum is right" {
-  puzzle = puzzle_for(each(0..3), each(1..=job_count))
+  puzzle = puzzle_for(job: each(1..=job_count), seed: each(0..3))
   gears = puzzle.train.gears
   speeds = model.speeds(puzzle.train)
   turns = speeds.map(speed => model.full_turn / speed.abs())
@@ -119,7 +118,7 @@ test "Edda gives the model's turn and direction for every gear, and her sum is r
 test "Edda and the diagnosis both name the direction in which a bent tooth is heard" {
   var heard_going = Set<Direction>()
   for seed in 0..12 {
-    puzzle = puzzle_for(seed, 4)
+    puzzle = puzzle_for(job: 4, seed)
     var repair = Repair.new(puzzle)
     for direction in Direction.all {
       for _ in 0..180 { _ = repair.crank(direction) }
@@ -140,7 +139,7 @@ test "the diagnosis counts each mesh of a chipped gear" {
 }
 
 test "Edda doesn't name the hidden driver of a gear in a window until the job is over" {
-  var player = Player.new(App.new(3, 7))
+  var player = begin(job: 7, seed: 3)
   expect player.reply_to("Ke")
     == "Edda: “K is in plain sight, and a turn takes 54 steps. "
       + "It turns clockwise as you crank forward.”"
@@ -150,7 +149,7 @@ test "Edda doesn't name the hidden driver of a gear in a window until the job is
 }
 
 test "nor the gear that turns its shaft, until that's uncovered" {
-  var player = Player.new(App.new(2, 5))
+  var player = begin(job: 5, seed: 2)
   expect player.reply_to("Ce")
     == "Edda: “C is in plain sight, and a turn takes 24 steps. "
       + "It turns clockwise as you crank back.”"
@@ -158,7 +157,7 @@ test "nor the gear that turns its shaft, until that's uncovered" {
 }
 
 test "a gear whose cover is open is in plain sight too, and free to ask about" {
-  var player = Player.new(App.new(42, 1))
+  var player = begin(job: 1, seed: 42)
   screen = player.press("Eo")
   expect screen.contains("E has a chipped tooth.") and screen.contains("press r to replace E.")
   expect player.reply_to("e")
@@ -168,7 +167,7 @@ test "a gear whose cover is open is in plain sight too, and free to ask about" {
 }
 
 test "a covered gear gets her whole working, for a star" {
-  var player = Player.new(App.new(42, 1))
+  var player = begin(job: 1, seed: 42)
   expect player.reply_to("Ee").starts_with("Edda: “E meshes with C, which takes 28 steps")
   expect player.press("or").contains("Rat-a-tat-tat! ★★☆")
 }

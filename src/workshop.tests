@@ -5,7 +5,7 @@ test "every job gets the toy that it asks for, and the toy fits the diagram" {
   number = each(1..=regular_count + 1)
   wanted = job(number)
   for seed in 0..10 {
-    puzzle = puzzle_for(seed, number)
+    puzzle = puzzle_for(job: number, seed)
     gears = puzzle.train.gears
     expect gears.size == wanted.gear_count
     expect gears.count(gear => gear.drive is :shaft(_, _)) == wanted.shared_shafts
@@ -19,7 +19,7 @@ test "every job gets the toy that it asks for, and the toy fits the diagram" {
 }
 
 test "a seed always gives the same toy" {
-  expect puzzle_for(7, 6).train.gears == puzzle_for(7, 6).train.gears
-  expect puzzle_for(7, 6).fault == puzzle_for(7, 6).fault
-  expect puzzle_for(7, 6).train.gears != puzzle_for(8, 6).train.gears
+  expect puzzle_for(job: 6, seed: 7).train.gears == puzzle_for(job: 6, seed: 7).train.gears
+  expect puzzle_for(job: 6, seed: 7).fault == puzzle_for(job: 6, seed: 7).fault
+  expect puzzle_for(job: 6, seed: 7).train.gears != puzzle_for(job: 6, seed: 8).train.gears
 }
