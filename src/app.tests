@@ -1,6 +1,7 @@
 import ./fault { candidates }
 import ./model
 import ./notebook { Observation }
+import ./player { finish_wind }
 import ./samples { job_for, puzzle_for, worn_puzzle }
 
 fn Bench.apply_all(edit self, commands: [Command]) {
@@ -19,13 +20,13 @@ test "a silence belongs to the step that the crank arrives at, and counts once" 
 }
 
 test "a winding's silences are evidence, and its click is only once it's marked" {
-  var bench = Bench.new(1, Repair.new(worn_puzzle()))
-  bench.apply(:wind(:forward))
-  while bench.winding is not none { bench.tick() }
+  var game = App.with_toy(Repair.new(worn_puzzle()))
+  game.apply(:wind(:forward))
+  finish_wind(edit game)
   silences = List.filled_by(4, at => silence(at + 1, :forward))
-  expect bench.notebook.evidence() == silences
-  bench.apply(:mark)
-  expect bench.notebook.evidence()
+  expect game.bench.notebook.evidence() == silences
+  game.apply(:mark)
+  expect game.bench.notebook.evidence()
     == silences + [Observation { step: 5, direction: :forward, is_click: true }]
 }
 

@@ -1,7 +1,7 @@
 // Plays generated games on the screen, beside a plain model of the rules.
 import ./fault { Direction }
 import ./jobs
-import ./player { begin, left, right }
+import ./player { begin, finish_wind, left, right }
 import ./puzzle { Puzzle }
 import ./samples { job_count, job_for, puzzle_for }
 import ./words { letter }
@@ -128,7 +128,7 @@ fn check_game(number: Int, seed: u32, moves: [Move]) {
   for move in moves {
     (was_won, was_lost, covers_before) = (model.is_won(), model.is_lost(), model.covers_left())
     _ = player.press(model.play(move))
-    while player.app.bench.winding is not none { player.app.tick() }
+    finish_wind(edit player.app)
     screen = player.press("")
     rows = screen.lines()
 

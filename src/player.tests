@@ -35,6 +35,11 @@ pub const any_key = [
   "]",
 ]
 
+// Takes all the steps that are left of a wind, with no screen and no timer.
+pub fn finish_wind(edit app: App) {
+  while app.bench.winding is not none { app.tick() }
+}
+
 pub data Player { app: App, session: ui.Session }
 
 pub fn Player.new(take app: App) -> Player { Player { app, session: ui.Session.new((80, 24)) } }
@@ -53,6 +58,18 @@ pub fn Player.frame_after(edit self, keys: Str) -> Frame {
 
 // Returns the text on the screen after these keys are typed.
 pub fn Player.press(edit self, keys: Str) -> Text { @frame_after(keys).text() }
+
+// Types these keys, which end with f or b, and lets time pass until the crank stops. It's slower
+// than `finish_wind`, but checks that the screen's own timer moves the wind on.
+pub fn Player.wind(edit self, keys: Str) -> Text {
+  var screen = @press(keys)
+  while @app.bench.winding is not none {
+    @session.advance(view.winding_beat)
+    screen = @press("")
+  }
+
+  screen
+}
 
 // Returns what the café says on the screen after these keys are typed, as one line.
 pub fn Player.reply_to(edit self, keys: Str) -> Text {

@@ -1,7 +1,7 @@
 // Tries theories on the screen, as the player does.
 import ./fault { Direction }
 import ./jump
-import ./player { Player, any_key, begin, left, playing, right }
+import ./player { Player, any_key, begin, finish_wind, left, playing, right }
 import ./samples { bent_puzzle, job_for, puzzle_for }
 import ./styles
 import ./words { letter }
@@ -10,7 +10,7 @@ import ./words { letter }
 fn Player.line_after(edit self, keys: Str) -> Text {
   for key in keys.chars {
     _ = @press("{key}")
-    while @app.bench.winding is not none { @app.tick() }
+    finish_wind(edit @app)
   }
 
   @press("").lines()[14].trim()
@@ -326,7 +326,7 @@ test "however she moves the crank, she's shown each click that it reaches, and c
   for key in keys {
     from = player.step()
     _ = player.press(key)
-    while player.app.bench.winding is not none { player.app.tick() }
+    finish_wind(edit player.app)
     way: Direction = if from < player.step() { :forward } else { :back }
     for steps in 1..=(player.step() - from).abs() {
       step = from + steps * way.delta

@@ -1,13 +1,14 @@
 import ./app { App, Command }
 import ./fault { Direction }
 import ./notebook { Figure }
+import ./player { finish_wind }
 import ./repair { Repair }
 import ./samples { chipped_puzzle, job_count, puzzle_for }
 
 // Winds to the next click and marks it. Returns false if there's none in this direction.
 fn App.mark_next(edit self, direction: Direction) -> Bool {
   @apply(:wind(direction))
-  while @bench.winding is not none { @tick() }
+  finish_wind(edit self)
   if @bench.is_stumbling { @apply(:mark) }
   @bench.is_stumbling
 }

@@ -14,7 +14,7 @@ import ./words
 const width = 80
 const height = 24
 
-const winding_beat = 30ms
+pub const winding_beat = 30ms
 const marching_beat = 80ms
 
 // This runs again after every key or timer, so it changes the state only inside a handler.

@@ -1,24 +1,13 @@
 import random
 import ./fault { Candidate, Direction }
 import ./jobs
-import ./player { Player, any_key, begin, down, left, playing, right, up }
+import ./player { Player, any_key, begin, down, finish_wind, left, playing, right, up }
 import ./puzzle { Puzzle }
 import ./samples { bent_puzzle, chipped_puzzle, job_count, job_for, puzzle_for, worn_puzzle }
 import ./styles
 import ./train { Train }
 import ./words { letter }
 import ./workshop
-
-// Presses f or b, and lets time pass until the crank stops.
-fn Player.wind(edit self, key: Str) -> Text {
-  var screen = @press(key)
-  while @app.bench.winding is not none {
-    @session.advance(winding_beat)
-    screen = @press("")
-  }
-
-  screen
-}
 
 test "the diagram gives every tooth count, and a turn only where the gear shows" {
   var player = playing(chipped_puzzle())
@@ -283,7 +272,7 @@ test "whatever is pressed, every mark is a click and every message fits" (
   var player = begin(job: job_for(seed), seed)
   for choice in choices.first_items(40) {
     _ = player.press(any_key[choice % any_key.size])
-    while player.app.bench.winding is not none { player.app.tick() }
+    finish_wind(edit player.app)
     expect tui.wrap([tui.Run { text: player.app.bench.remarks() }], width - 2).size <= 2
   }
 
