@@ -1,15 +1,10 @@
 import ./fault { candidates }
 import ./model
-import ./notebook { Observation }
 import ./player { finish_wind }
-import ./samples { job_for, puzzle_for, worn_puzzle }
+import ./samples { click, job_for, puzzle_for, silence, worn_puzzle }
 
 fn Bench.apply_all(edit self, commands: [Command]) {
   for command in commands { @apply(command) }
-}
-
-fn silence(step: Int, direction: Direction) -> Observation {
-  Observation { step, direction, is_click: false }
 }
 
 test "a silence belongs to the step that the crank arrives at, and counts once" {
@@ -26,8 +21,7 @@ test "a winding's silences are evidence, and its click is only once it's marked"
   silences = List.filled_by(4, at => silence(at + 1, :forward))
   expect game.bench.notebook.evidence() == silences
   game.apply(:mark)
-  expect game.bench.notebook.evidence()
-    == silences + [Observation { step: 5, direction: :forward, is_click: true }]
+  expect game.bench.notebook.evidence() == silences + [click(5)]
 }
 
 test "a new gear keeps the earlier silences, and adds no more" {

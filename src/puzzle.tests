@@ -1,9 +1,5 @@
-import ./fault { Candidate, Kind }
-import ./samples { sample_train }
-
-fn fault_of(kind: Kind, gear: Size, tooth: Size = 0, driver_tooth: Size = 0) -> Fault {
-  Fault { candidate: Candidate { kind, gear }, tooth, driver_tooth }
-}
+import ./fault { Candidate }
+import ./samples { fault_of, sample_train }
 
 test "a hidden fault with a rhythm of its own is offered" {
   puzzle = Puzzle.offer(sample_train(), fault_of(:chipped, 3, 7), [0], 1)

@@ -1,7 +1,8 @@
-// Toys that several modules' tests share.
+// Toys, faults and evidence that several modules' tests share.
 import random
-import ./fault { Candidate, Fault }
+import ./fault { Candidate, Direction, Fault, Kind }
 import ./jobs
+import ./notebook { Observation }
 import ./puzzle { Puzzle }
 import ./train { Train }
 import ./workshop
@@ -20,9 +21,14 @@ pub fn sample_train() -> Train {
   train
 }
 
+// Returns a fault, which is on the first tooth of each gear unless another is given.
+pub fn fault_of(kind: Kind, gear: Size, tooth: Size = 0, driver_tooth: Size = 0) -> Fault {
+  Fault { candidate: Candidate { kind, gear }, tooth, driver_tooth }
+}
+
 // D is chipped, and clicks at every multiple of 24 steps.
 pub fn chipped_puzzle(covers_allowed: Size = 2) -> Puzzle {
-  fault = Fault { candidate: Candidate { kind: :chipped, gear: 3 }, tooth: 0 }
+  fault = fault_of(:chipped, 3)
   Puzzle.offer(sample_train(), fault, [0], covers_allowed)
 }
 
@@ -39,7 +45,7 @@ pub fn worn_puzzle() -> Puzzle {
 
 // B is bent, and clicks going back, at step 4 and every 16 steps from there.
 pub fn bent_puzzle() -> Puzzle {
-  fault = Fault { candidate: Candidate { kind: :bent, gear: 1 }, tooth: 0 }
+  fault = fault_of(:bent, 1)
   Puzzle.offer(sample_train(), fault, [0], 1)
 }
 
@@ -53,4 +59,12 @@ pub fn job_for(seed: u32) -> Int { 1 + seed % job_count }
 pub fn puzzle_for(job: Int, seed: Int) -> Puzzle {
   var rng = random.new(seed)
   workshop.make_puzzle(edit rng, jobs.job(job))
+}
+
+pub fn click(step: Int, direction: Direction = :forward) -> Observation {
+  Observation { step, direction, is_click: true }
+}
+
+pub fn silence(step: Int, direction: Direction = :forward) -> Observation {
+  Observation { step, direction, is_click: false }
 }

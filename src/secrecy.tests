@@ -1,10 +1,10 @@
 // A closed cover keeps its secret. Two toys with the same diagram and different faults have the
 // same screen, colors and all, until the player has heard or uncovered a difference.
-import ./fault { Candidate, Fault, candidates }
+import ./fault { Candidate, Kind, candidates }
 import ./player { any_key, playing, right }
 import ./puzzle { Puzzle }
 import ./repair { Click, Repair, Sight }
-import ./samples { chipped_puzzle, job_count, job_for, puzzle_for, sample_train }
+import ./samples { chipped_puzzle, fault_of, job_count, job_for, puzzle_for, sample_train }
 import ./train { Train }
 import ./words { letter }
 
@@ -18,6 +18,12 @@ fn lookalikes(puzzle: Puzzle) -> List<Puzzle> {
     other = try candidate.engaged_at(train, step)
     some(Puzzle.offer(train, other, windows, covers_allowed) catch _ { return none })
   })
+}
+
+// Returns a toy with the diagram of `chipped_puzzle` and its click at step 24, but the fault on E.
+fn twin_of_chipped_puzzle(kind: Kind) -> Puzzle {
+  fault = Candidate { kind, gear: 4 }.engaged_at(sample_train(), 24) else panic("no tooth")
+  Puzzle.offer(sample_train(), fault, [0], 2)
 }
 
 // What the player has heard and uncovered.
@@ -72,9 +78,7 @@ test "no gear gives its fault away, whatever is asked of it" {
 }
 
 test "no theory gives the fault away, if the evidence is the same" {
-  fault = Candidate { kind: each(:chipped, :bent), gear: 4 }.engaged_at(sample_train(), 24)
-    else panic("no tooth")
-  other = Puzzle.offer(sample_train(), fault, [0], 2)
+  other = twin_of_chipped_puzzle(each(:chipped, :bent))
 
   // Every theory is tried with no pencil, with a wrong one and with Edda's.
   pencil: List<Text> = each([], ["8", "d"], ["e"])
@@ -83,9 +87,7 @@ test "no theory gives the fault away, if the evidence is the same" {
 }
 
 test "nor does a jump, or its refusal" {
-  fault = Candidate { kind: each(:chipped, :bent), gear: 4 }.engaged_at(sample_train(), 24)
-    else panic("no tooth")
-  other = Puzzle.offer(sample_train(), fault, [0], 2)
+  other = twin_of_chipped_puzzle(each(:chipped, :bent))
 
   // The suspect is one toy's damaged gear, and she stays short of the next click.
   keys = ["]", "f", " ", each("D", "E"), "t", "]", "8", "]", "]", "[", "t", "d", "[", "999", "]"]
@@ -104,9 +106,7 @@ test "a sound gear that's uncovered tells nothing of the others" {
 }
 
 test "a click, and its mark, look the same whatever made it" {
-  fault = Candidate { kind: each(:chipped, :bent), gear: 4 }.engaged_at(sample_train(), 24)
-    else panic("no tooth")
-  other = Puzzle.offer(sample_train(), fault, [0], 2)
+  other = twin_of_chipped_puzzle(each(:chipped, :bent))
   expect stay_alike(chipped_puzzle(), other, ["f", " ", "D", "e", "E", "e", right, " "])
 }
 
@@ -131,7 +131,7 @@ test "one worn gear doesn't show which of its neighbors is the other" {
 }
 
 test "a chipped toy and a bent one look alike under any keys" (choices: List<u8>) {
-  fault = Fault { candidate: Candidate { kind: :bent, gear: 4 }, tooth: 7 }
+  fault = fault_of(:bent, 4, tooth: 7)
   _ = stay_alike(chipped_puzzle(), Puzzle.offer(sample_train(), fault, [0], 2), keys_for(choices))
 }
 

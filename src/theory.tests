@@ -1,15 +1,7 @@
 import ./fault { candidates }
 import ./model
 import ./repair { Click }
-import ./samples { job_for, puzzle_for, sample_train }
-
-fn click(step: Int, direction: Direction = :forward) -> Observation {
-  Observation { step, direction, is_click: true }
-}
-
-fn silence(step: Int, direction: Direction = :forward) -> Observation {
-  Observation { step, direction, is_click: false }
-}
+import ./samples { click, job_for, puzzle_for, sample_train, silence }
 
 fn notebook_of(evidence: [Observation]) -> Notebook {
   var notebook = Notebook.new()

@@ -4,7 +4,9 @@ import ./jobs
 import ./model
 import ./player { begin, playing }
 import ./repair { Click }
-import ./samples { bent_puzzle, chipped_puzzle, job_count, puzzle_for, sample_train, worn_puzzle }
+import ./samples {
+  bent_puzzle, chipped_puzzle, fault_of, job_count, puzzle_for, sample_train, worn_puzzle,
+}
 
 // A message gets two lines of the screen, less a column on each side.
 fn fits(message: Str, lines: Int = 2) -> Bool {
@@ -134,7 +136,7 @@ test "Edda and the diagnosis both name the direction in which a bent tooth is he
 }
 
 test "the diagnosis counts each mesh of a chipped gear" {
-  fault = Fault { candidate: Candidate { kind: :chipped, gear: 2 }, tooth: 0 }
+  fault = fault_of(:chipped, 2)
   expect diagnosis(sample_train(), fault) == "C was chipped: 2 clicks in each turn of 16 steps."
 }
 
