@@ -194,7 +194,7 @@ pub fn App.new(seed: u32, number: JobNumber) -> App {
   App { rng, bench }
 }
 
-// Returns a game that begins with this toy.
+// Returns a game that begins with this toy. Only tests use it, to play a toy that they built.
 pub fn App.with_toy(take repair: Repair) -> App {
   App { rng: random.new(0), bench: Bench.new(1, repair) }
 }
@@ -341,7 +341,7 @@ fn Bench.tick(edit self) {
   if @is_stumbling { return }
   if steps_taken + 1 == puzzle.max_cycle {
     proof repair.a_long_silence_lasts(@repair, direction)
-    @message = words.no_click(direction, puzzle.max_cycle)
+    @message = words.wind_gave_up(direction, puzzle.max_cycle)
   } else {
     @winding = Winding { direction, steps_taken: steps_taken + 1 }
   }
@@ -371,7 +371,7 @@ fn Bench.jump(edit self, direction: Direction) {
     if @is_stumbling { return }
   }
 
-  @message = words.silence(@repair.step, direction)
+  @message = words.no_click_at(@repair.step, direction)
 }
 
 // The mark goes where the last click was, so it doesn't matter if the crank has overshot.

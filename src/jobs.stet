@@ -3,7 +3,7 @@
 // What makes a job's rhythm worth hearing.
 pub type Theme =
   | even_beat  // a chipped gear with one mesh
-  | limp       // a chipped gear with several meshes, and uneven gaps
+  | limp       // a chipped gear with exactly two meshes, at a corner, so its gaps are uneven
   | one_way    // a bent tooth, where only the direction rules out some other hidden gear
   | meeting    // a worn pair that doesn't meet on every turn of either gear
   | anything

@@ -1,6 +1,6 @@
 // The keys that aren't commands: asking to quit, closing the help, and those that a terminal keeps.
 import extra/tui { Key, Keystroke, Mods }
-import ./player { Player, any_key, begin }
+import ./player { Player, begin, sample_keys }
 import ./samples { job_for }
 
 const question = "Quit? Nothing is saved. Press y to quit, or any other key to go on."
@@ -132,12 +132,12 @@ type Turns = List<Turn> where it.size <= 24
 test "a game goes just the same, however often she declines to quit" (seed: u32, turns: Turns) {
   var steady = begin(job: job_for(seed), seed), clumsy = Player.new(steady.app)
   for Turn { key, declines_with } in turns {
-    _ = steady.press(any_key[key % any_key.size])
-    _ = clumsy.press(any_key[key % any_key.size])
+    _ = steady.press(sample_keys[key % sample_keys.size])
+    _ = clumsy.press(sample_keys[key % sample_keys.size])
     if declines_with is some(other) and clumsy.app.help_page is none {
       expect clumsy.reply_to("q") == question
       if clumsy.app.bench.repair.outcome() is not :mended { _ = clumsy.wait(2) }  // He'd march.
-      _ = clumsy.press(any_key[other % any_key.size])
+      _ = clumsy.press(sample_keys[other % sample_keys.size])
     }
 
     expect clumsy.wait(1) == steady.wait(1) and clumsy.app.bench == steady.app.bench

@@ -11,7 +11,9 @@ pub const left = "\x1b[D"
 pub const up = "\x1b[A"
 pub const down = "\x1b[B"
 
-pub const any_key = [
+// The keys that generated games choose from. They give every kind of command, and n and ?, but
+// none of them quits or answers the question with yes.
+pub const sample_keys = [
   right,
   left,
   up,

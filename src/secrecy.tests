@@ -1,7 +1,7 @@
 // A closed cover keeps its secret. Two toys with the same diagram and different faults have the
 // same screen, colors and all, until the player has heard or uncovered a difference.
 import ./fault { Candidate, Kind, candidates }
-import ./player { any_key, playing, right }
+import ./player { playing, right, sample_keys }
 import ./puzzle { Puzzle }
 import ./repair { Click, Repair, Sight }
 import ./samples { chipped_puzzle, fault_of, job_count, job_for, puzzle_for, sample_train }
@@ -27,24 +27,24 @@ fn twin_of_chipped_puzzle(kind: Kind) -> Puzzle {
 }
 
 // What the player has heard and uncovered.
-data Evidence { last_click: Click?, sights: List<Sight> }
+data Findings { last_click: Click?, sights: List<Sight> }
 
 // Returns none once the job is over, when there's no secret to keep.
-fn evidence(repair: Repair) -> Evidence? {
+fn findings(repair: Repair) -> Findings? {
   if repair.outcome() is not :in_progress { return none }
   sights = List.filled_by(repair.gear_count(), gear => repair.look_at(gear))
-  Evidence { last_click: repair.last_click, sights }
+  Findings { last_click: repair.last_click, sights }
 }
 
-// Presses each key on both toys, and expects the same frames for as long as the evidence is the
+// Presses each key on both toys, and expects the same frames for as long as the findings are the
 // same, even in the middle of a winding. Returns whether that lasted to the end.
 fn stay_alike(one_toy: Puzzle, other_toy: Puzzle, keys: [Str]) -> Bool {
   var one = playing(one_toy), other = playing(other_toy)
   for key in [""] + copy keys {
     var frames = (one.frame_after(key), other.frame_after(key))
     loop {
-      known = evidence(one.app.bench.repair)
-      if known is none or known != evidence(other.app.bench.repair) { return false }
+      known = findings(one.app.bench.repair)
+      if known is none or known != findings(other.app.bench.repair) { return false }
       expect frames.0.runs() == frames.1.runs()
       if one.app.bench.winding is none { break }
       for _ in 0..25 {
@@ -60,7 +60,7 @@ fn stay_alike(one_toy: Puzzle, other_toy: Puzzle, keys: [Str]) -> Bool {
 }
 
 fn keys_for(choices: [u8]) -> List<Text> {
-  choices.first_items(40).map(choice => any_key[choice % any_key.size])
+  choices.first_items(40).map(choice => sample_keys[choice % sample_keys.size])
 }
 
 test "no gear gives its fault away, whatever is asked of it" {

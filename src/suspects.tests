@@ -1,7 +1,7 @@
 // Tries theories on the screen, as the player does.
 import ./fault { Direction }
 import ./jump
-import ./player { Player, any_key, begin, finish_wind, left, playing, right }
+import ./player { Player, begin, finish_wind, left, playing, right, sample_keys }
 import ./samples { bent_puzzle, job_for, puzzle_for }
 import ./styles
 import ./words { letter }
@@ -403,7 +403,7 @@ test "after a refusal, each command says just what it would have said on a blank
   _ = player.line_after(each("bm]", "bmH181t]", "bmB16ttdd]", "bmB16ttd["))
   refusal = player.reply_to("")
   expect player.reply_to(each("n", "?x", "qx")) == refusal  // These aren't commands here.
-  for key in any_key.filter(key => key is not ("n" | "?")) {
+  for key in sample_keys.filter(key => key is not ("n" | "?")) {
     // A wind that's stopped before its first step leaves nothing but a blank line.
     var refused = Player.new(player.app), blank = Player.new(player.app)
     expect refused.press(key) == blank.press("f" + key)

@@ -1,7 +1,7 @@
 import random
 import ./fault { Candidate, Direction }
 import ./jobs
-import ./player { Player, any_key, begin, down, finish_wind, left, playing, right, up }
+import ./player { Player, begin, down, finish_wind, left, playing, right, sample_keys, up }
 import ./puzzle { Puzzle }
 import ./samples { bent_puzzle, chipped_puzzle, job_count, job_for, puzzle_for, worn_puzzle }
 import ./styles
@@ -67,7 +67,7 @@ test "a job can't be lost behind that note" {
 
 fn Player.type_keys(edit self, choices: [u8]) {
   for choice in choices.first_items(20) {
-    _ = @press(any_key[choice % any_key.size])
+    _ = @press(sample_keys[choice % sample_keys.size])
     @session.advance(marching_beat)
     _ = @press("")
   }
@@ -271,7 +271,7 @@ test "whatever is pressed, every mark is a click and every message fits" (
 ) {
   var player = begin(job: job_for(seed), seed)
   for choice in choices.first_items(40) {
-    _ = player.press(any_key[choice % any_key.size])
+    _ = player.press(sample_keys[choice % sample_keys.size])
     finish_wind(edit player.app)
     expect tui.wrap([tui.Run { text: player.app.bench.remarks() }], width - 2).size <= 2
   }
@@ -329,7 +329,7 @@ test "doing as the screen advises does what it says, to the gear that it names" 
       :try_replacing(gear) => "{letter(gear % puzzle.train.gears.size)}r"
       :open_the_damage => "{letter(puzzle.fault.candidate.gear)}o"
       :open => "o"
-      :other(key) => any_key[key % any_key.size]
+      :other(key) => sample_keys[key % sample_keys.size]
     })
 
     var obedient = Player.new(player.app)

@@ -20,13 +20,14 @@ pub fn click(step: Int, direction: Direction) -> Text {
   "Click! He stumbles at step {step}, going {direction.name}. Press Space to mark it."
 }
 
-pub fn silence(step: Int, direction: Direction) -> Text {
+// A jump has landed where he's silent.
+pub fn no_click_at(step: Int, direction: Direction) -> Text {
   "No click at step {step}, going {direction.name}."
 }
 
 pub fn winding(direction: Direction) -> Text { "Winding {direction.name}…" }
 
-pub fn no_click(direction: Direction, steps: Int) -> Text {
+pub fn wind_gave_up(direction: Direction, steps: Int) -> Text {
   "{steps} steps {direction.name}, and not one stumble. That's worth knowing too."
 }
 
@@ -179,10 +180,10 @@ pub fn half_mended(gear: Size) -> Text {
 }
 
 pub fn mended(has_wasted_a_cover: Bool, has_asked_edda: Bool) -> Text {
-  "Rat-a-tat-tat! {verdict(has_wasted_a_cover, has_asked_edda)}\nPress n for the next job."
+  "Rat-a-tat-tat! {star_rating(has_wasted_a_cover, has_asked_edda)}\nPress n for the next job."
 }
 
-table verdict(has_wasted_a_cover: Bool, has_asked_edda: Bool) -> Str {
+table star_rating(has_wasted_a_cover: Bool, has_asked_edda: Bool) -> Str {
   false | false => "★★★ No cover wasted, and every sum your own."
   false | true  => "★★☆ No cover wasted, with a little help from Edda."
   true  | false => "★★☆ Every sum your own, but a cover opened for nothing."

@@ -66,8 +66,8 @@ test "the longest verdict fits its line, a trillion steps out" {
 
 test "the set phrases fit" {
   for direction in Direction.all {
-    expect fits(winding(direction)) and fits(no_click(direction, 180))
-    expect fits(silence(Int.min_value(), direction))
+    expect fits(winding(direction)) and fits(wind_gave_up(direction, 180))
+    expect fits(no_click_at(Int.min_value(), direction))
     for refusal in jump.Refusal.all { expect fits(jump_refused(refusal, direction)) }
   }
 
