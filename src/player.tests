@@ -1,6 +1,6 @@
 // A player for the tests of the screen. A Session runs the view with no terminal.
 import extra/term_ui as ui
-import extra/tui { Frame, Style }
+import extra/tui { Frame, Key, Keystroke, Mods, Style }
 import ./app { App }
 import ./puzzle { Puzzle }
 import ./repair { Repair }
@@ -37,6 +37,34 @@ pub const sample_keys = [
   "]",
 ]
 
+const named_keys: List<Key> = [
+  :enter,
+  :tab,
+  :backspace,
+  :escape,
+  :up,
+  :down,
+  :left,
+  :right,
+  :home,
+  :end,
+  :page_up,
+  :page_down,
+  :insert,
+  :delete,
+  :function(1),
+  :function(12),
+  :char('é'),
+]
+
+// Returns each key of a keyboard with these modifiers, apart from Ctrl-C, Ctrl-Z and Ctrl-L.
+pub fn keyboard(mods: Mods) -> List<Keystroke> {
+  keys = named_keys + List.filled_by(95, at => Key.char(Char(u8(' ') + u8(at))))
+  keys
+    .filter(key => not (mods is :ctrl and key is :char('c' | 'z' | 'l')))
+    .map(key => Keystroke { key, mods })
+}
+
 // Takes all the steps that are left of a wind, with no screen and no timer.
 pub fn finish_wind(edit app: App) {
   while app.bench.winding is not none { app.tick() }
@@ -60,6 +88,12 @@ pub fn Player.frame_after(edit self, keys: Str) -> Frame {
 
 // Returns the text on the screen after these keys are typed.
 pub fn Player.press(edit self, keys: Str) -> Text { @frame_after(keys).text() }
+
+// Returns the text on the screen after this keystroke.
+pub fn Player.strike(edit self, stroke: Keystroke) -> Text {
+  @session.send_event(:key(stroke.key, stroke.mods))
+  @press("")
+}
 
 // Types these keys, which end with f or b, and lets time pass until the crank stops. It's slower
 // than `finish_wind`, but checks that the screen's own timer moves the wind on.

@@ -15,7 +15,7 @@ const width = 80
 const height = 24
 
 pub const winding_beat = 30ms
-const marching_beat = 80ms
+pub const marching_beat = 80ms
 
 // This runs again after every key or timer, so it changes the state only inside a handler.
 pub fn show(edit app: App) {

@@ -40,58 +40,6 @@ test "every job's story and tip fit on the screen" {
   expect screen.contains("“{jobs.job(number).tip}”") and screen.contains("learn how it's done")
 }
 
-test "a small terminal gets a note, and can still quit" {
-  var player = playing(chipped_puzzle())
-  player.session.resize(each((79, 24), (80, 23)))
-  expect player.press("").contains("This needs 80 × 24")
-  _ = player.press("q")
-  expect player.session.has_quit()
-}
-
-test "q quits when the note says so, even if the help was open" {
-  var player = playing(chipped_puzzle())
-  _ = player.press("?")
-  player.session.resize((70, 24))
-  expect player.press("").contains("or press q")
-  _ = player.press("q")
-  expect player.session.has_quit()
-}
-
-test "a job can't be lost behind that note" {
-  var player = playing(bent_puzzle())
-  player.session.resize((70, 24))
-  expect player.press("Co").contains("This needs 80 × 24")
-  player.session.resize((80, 24))
-  expect player.press("").contains("Covers to open: 1 of 1")
-}
-
-fn Player.type_keys(edit self, choices: [u8]) {
-  for choice in choices.first_items(20) {
-    _ = @press(sample_keys[choice % sample_keys.size])
-    @session.advance(marching_beat)
-    _ = @press("")
-  }
-}
-
-test "the game waits, just as it was, until the terminal is large enough again" (
-  seed: u32,
-  seen: List<u8>,
-  unseen: List<u8>,
-) {
-  var player = begin(job: job_for(seed), seed)
-  player.type_keys(seen)
-  before = player.frame_after("").runs()
-
-  player.session.resize(each((79, 24), (80, 23)))
-  player.type_keys(unseen)
-  player.session.resize((80, 24))
-  expect player.frame_after("").runs() == before
-
-  player.session.resize((1, 1))
-  _ = player.press("q")
-  expect player.session.has_quit()
-}
-
 test "winding stops at each click, and marks show the gap" {
   var player = playing(chipped_puzzle())
   expect player.press(" ").contains("You haven't heard a click yet")
@@ -238,31 +186,6 @@ test "a lost job shows the damage, earns nothing and is tried again" {
   var player = playing(bent_puzzle())
   expect player.press("Co").contains("┌ B ▒▒▒▒X┐")
   expect player.press("n").contains("Job 1    ★ 0    Covers to open: 2 of 2")
-}
-
-test "? shows the help, and the key that closes it does nothing else" {
-  var player = playing(chipped_puzzle())
-  expect player.press("D?").contains("and limps if it's a corner.")
-  expect player.press("o").contains("Covers to open: 2 of 2") and player.app.help_page is none
-  _ = player.press("?\x03")
-  expect player.session.has_quit()
-}
-
-test "Space turns to the help on theories, and any key closes that" {
-  var player = playing(chipped_puzzle())
-  bench = player.press("D")
-  expect player.press("?").contains("t tests a theory on a gear, and d pencils in its direction.")
-  screen = player.press(" ")
-  expect screen.contains("t steps the chosen gear through chipped, bent, worn with its driver\n")
-  expect screen.contains("d steps a hidden gear through ↻, ↺ and blank: the way that it turns\n")
-  expect screen.contains("] jumps the crank forward to the next of those, and [ jumps back,\n")
-  expect screen.contains("up to 180 steps. A real click stops it sooner, and silences count.\n")
-  expect player.press(each(" ", "o", "t", "]")) == bench
-}
-
-test "the help says when Edda costs a star" {
-  var player = playing(chipped_puzzle())
-  expect player.press("?").contains("That costs a star only for a hidden gear.")
 }
 
 test "whatever is pressed, every mark is a click and every message fits" (
