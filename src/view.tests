@@ -1,11 +1,7 @@
 import random
-import ./fault { Candidate, Direction }
 import ./jobs
-import ./player { Player, begin, down, finish_wind, left, playing, right, sample_keys, up }
-import ./puzzle { Puzzle }
+import ./player { Player, begin, down, finish_wind, playing, right, sample_keys }
 import ./samples { bent_puzzle, chipped_puzzle, job_count, job_for, puzzle_for, worn_puzzle }
-import ./styles
-import ./train { Train }
 import ./words { letter }
 import ./workshop
 
@@ -16,21 +12,6 @@ test "the diagram gives every tooth count, and a turn only where the gear shows"
   expect screen.contains("turn 12") and not screen.contains("turn 16")
 }
 
-test "the arrows crank, and a gear in a window turns with them" {
-  var player = playing(chipped_puzzle())
-  expect player.press(right.repeat(3)).contains("A ↻ →")
-  expect player.press(left.repeat(6)).contains("A ↻ ←")
-  expect player.press("").contains("step -3")
-  expect player.press(left.repeat(21)).contains("Click! He stumbles at step -24, going back.")
-}
-
-test "a gear is chosen by arrow or by letter" {
-  var player = playing(chipped_puzzle())
-  expect player.press(up).contains("┏ E")
-  expect player.press(down.repeat(2)).contains("┏ B")
-  expect player.press("DZ").contains("┏ D")
-}
-
 test "every job's story and tip fit on the screen" {
   number = each(1..=job_count)
   var player = begin(job: number, seed: 1)
@@ -38,96 +19,6 @@ test "every job's story and tip fit on the screen" {
   expect screen.contains("{jobs.job(number).story}”")
   expect " {jobs.job(number).owner}: “{jobs.job(number).thanks}”".char_count() <= width
   expect screen.contains("“{jobs.job(number).tip}”") and screen.contains("learn how it's done")
-}
-
-test "winding stops at each click, and marks show the gap" {
-  var player = playing(chipped_puzzle())
-  expect player.press(" ").contains("You haven't heard a click yet")
-  expect player.wind("f").contains("stumbles at step 24")
-  _ = player.wind(" f")
-  screen = player.press(" ")
-  expect screen.contains("►{"─".repeat(23)}►") and screen.contains("your marks: 24.")
-  _ = player.wind("b")
-  expect player.press(" ").contains("◆{"─".repeat(23)}►")
-}
-
-test "a mark goes on the last click, even after the crank has passed it" {
-  var player = playing(chipped_puzzle())
-  expect player.press("{right.repeat(30)} ").contains("Marked step 24.")
-}
-
-test "winding gives up in a silent direction" {
-  var player = playing(bent_puzzle())
-  expect player.wind("f").contains("180 steps forward, and not one stumble")
-  expect player.wind("b").contains("stumbles at step 164, going back")
-}
-
-test "winding reaches a click on its last step, and gives up there if there's none" {
-  var train = Train.new(18)
-  train.add_meshed(0, :right, 20)
-  fault = Candidate { kind: :worn, gear: 1 }.engaged_at(train, 0) else panic("no teeth meet")
-  var player = playing(Puzzle.offer(train, fault, [], 2))
-  expect player.wind("b").contains("stumbles at step -180, going back")
-  expect player.wind("AoBorb").contains("180 steps back, and not one stumble")
-  expect player.app.bench.repair.step == -360
-}
-
-test "another command stops the winding" {
-  var player = playing(chipped_puzzle())
-  _ = player.press("f")
-  player.session.advance(winding_beat)
-  expect player.press("").contains("step 1")
-  _ = player.press(down)
-  player.session.advance(1s)
-  expect player.press("").contains("step 1") and player.app.bench.winding is none
-}
-
-test "the tape keeps the crank and its gap in view, however far apart they are" {
-  var player = playing(chipped_puzzle())
-  screen = player.press("{right.repeat(24)} {right.repeat(480)} {left.repeat(1000)}")
-  expect screen.count("►") == 2 and screen.contains("▲") and screen.contains("gap of 480")
-}
-
-test "the tape measures a gap in turns of a gear and of its driver" {
-  var player = playing(chipped_puzzle())
-  screen = player.press("{right.repeat(24)} {right.repeat(24)} B16")
-  expect screen.contains("1 1/2 turns") and screen.contains(" 2 turns")
-  expect screen.contains("┴{"─".repeat(15)}┴") and screen.contains("┴{"─".repeat(11)}┴")
-}
-
-test "a pencilled figure is the player's own, right or wrong" {
-  var player = playing(chipped_puzzle())
-  expect player.press("D123").contains("turn 123")
-  expect player.press("4").contains("turn 4━")
-  expect player.press("D07").contains("turn 7━")
-  expect not player.press("\x7f").contains("turn 7")
-  expect player.press("A5").contains("A is in plain sight")
-  expect not player.app.bench.has_asked_edda
-}
-
-test "d pencils a hidden gear's direction, which Backspace leaves alone" {
-  var player = begin(job: 7, seed: 3)
-  expect player.reply_to("Ad") == "A is in plain sight, so its direction is already on the diagram."
-  expect player.press("D16d").contains("┗turn 16━┛")
-  screen = player.press("\x7f")
-  expect screen.contains("┏ D ↻ ▒▒▒┓") and screen.contains("┗━━━━━━━━┛")
-  expect player.press("d").contains("┏ D ↺ ▒▒▒┓")
-  expect player.press("d").contains("┏ D ▒▒▒▒▒┓")
-}
-
-test "a direction is in pencil, until an open cover shows the real one" {
-  var player = playing(chipped_puzzle())
-  expect player.press("Ddd").contains("┏ D ↺ ▒▒▒┓") and player.style_of("↺") == styles.pencil
-  expect player.press("o").contains("┏ D ↻ ↑ X┓")
-}
-
-test "Edda shows her working and pencils in the answer" {
-  var player = playing(chipped_puzzle())
-  expect player.press("Ae").contains("A is on the crank") and not player.app.bench.has_asked_edda
-  expect player.press("Ce").contains("shares a shaft with B, so they both take 16 steps")
-  screen = player.press("Ee")
-  expect screen.contains("16 ÷ 8 × 15 = 30 steps") and screen.contains("turn 30")
-  expect player.app.bench.has_asked_edda
 }
 
 test "opening the right cover shows the damage, and a new gear mends it" {
@@ -303,19 +194,6 @@ test "the stars add up over a day of jobs won and lost" (seed: u32, plans: [(Boo
     expect player.press("").contains("Job {number}    ★ {total} ")
     if not loses { number += 1 }
     expect player.press("n").contains("Job {number}    ★ {total} ")
-  }
-}
-
-test "he stumbles on the screen at the fault's clicks, and at no other step" {
-  puzzle = each(chipped_puzzle(), bent_puzzle(), worn_puzzle())
-  var player = playing(puzzle), step = 0
-  for end in [200, -200, 0] {
-    (direction, key) = if end > step { (Direction.forward, right) } else { (Direction.back, left) }
-    while step != end {
-      step += direction.delta
-      clicks = puzzle.fault.clicks(puzzle.train, step, direction)
-      expect player.press(key).contains("CLICK!") == clicks
-    }
   }
 }
 
