@@ -118,3 +118,15 @@ pub fn Player.style_of(edit self, text: Str) -> Style? {
   rows = @frame_after("").runs()
   rows.flat_map(row => row).first_where(run => run.text.contains(text))?.style
 }
+
+// Types each key, and lets each winding finish. Returns the line above the tape.
+pub fn Player.line_after(edit self, keys: Str) -> Text {
+  for key in keys.chars {
+    _ = @press("{key}")
+    finish_wind(edit @app)
+  }
+
+  @press("").lines()[14].trim()
+}
+
+pub fn Player.step(self) -> Int { @app.bench.repair.step }

@@ -1,7 +1,7 @@
+// The screen as a whole: that everything fits, and how the drummer moves.
 import ./jobs
-import ./player { Player, begin, down, finish_wind, playing, right, sample_keys }
-import ./samples { bent_puzzle, chipped_puzzle, job_count, job_for, puzzle_for }
-import ./words { letter }
+import ./player { begin, down, finish_wind, playing, right, sample_keys }
+import ./samples { bent_puzzle, chipped_puzzle, job_count, job_for }
 
 test "the diagram gives every tooth count, and a turn only where the gear shows" {
   var player = playing(chipped_puzzle())
@@ -17,6 +17,12 @@ test "every job's story and tip fit on the screen" {
   expect screen.contains("{jobs.job(number).story}”")
   expect " {jobs.job(number).owner}: “{jobs.job(number).thanks}”".char_count() <= width
   expect screen.contains("“{jobs.job(number).tip}”") and screen.contains("learn how it's done")
+}
+
+test "the key bar shows t, and still fits" {
+  var player = begin(job: 1, seed: 42)
+  expect player.press("").lines()[23]
+    == " ←→ crank  f b wind  m mark  ↑↓ gear  t test  o open  r replace  ? help  q quit"
 }
 
 test "the drummer beats time with the crank, and stumbles only on a click" {
@@ -39,6 +45,15 @@ test "a mended drummer marches by himself" {
   expect player.press("").contains("o  (o.o)")
 }
 
+test "a drummer who's still broken doesn't march" {
+  var player = playing(bent_puzzle())
+  screen = player.press("Co")
+  for _ in 0..3 {
+    player.session.advance(marching_beat)
+    expect player.press("") == screen
+  }
+}
+
 test "whatever is pressed, every mark is a click and every message fits" (
   seed: u32,
   choices: List<u8>,
@@ -57,65 +72,5 @@ test "whatever is pressed, every mark is a click and every message fits" (
   for mark in player.app.bench.notebook.marks {
     expect not mark.going_forward or fault.clicks(repair.train(), mark.step, :forward)
     expect not mark.going_back or fault.clicks(repair.train(), mark.step, :back)
-  }
-}
-
-test "a drummer who's still broken doesn't march" {
-  var player = playing(bent_puzzle())
-  screen = player.press("Co")
-  for _ in 0..3 {
-    player.session.advance(marching_beat)
-    expect player.press("") == screen
-  }
-}
-
-test "advice about one gear doesn't stay when another is chosen" {
-  var player = playing(chipped_puzzle())
-  expect player.press("Dr").contains("Press o to open it.")
-  expect not player.press(down).contains("Press o to open it.")
-  expect player.press("Do").contains("press r to replace D.")
-  expect not player.press(down).contains("press r to replace D.")
-}
-
-test "she isn't told to open a cover when she may open no more" {
-  var player = playing(chipped_puzzle(covers_allowed: 1))
-  screen = player.press("DoBr")
-  expect screen.contains("B is under its cover.") and not screen.contains("Press o")
-}
-
-type Pick = try_replacing(u8) | open_the_damage | open | other(u8)
-type Picks = List<Pick> where it.size <= 12
-
-// Returns the gear whose letter comes just before this text on the screen.
-fn gear_before(screen: Str, text: Str) -> Size? {
-  (before, some(_)) = screen.cut_text(text) else return none
-  Size(Int(try before.bytes.last()) - Int('A'))
-}
-
-test "doing as the screen advises does what it says, to the gear that it names" (
-  seed: u32,
-  picks: Picks,
-) {
-  puzzle = puzzle_for(job: job_for(seed), seed)
-  var player = playing(puzzle)
-  for pick in picks {
-    screen = player.press(match pick {
-      :try_replacing(gear) => "{letter(gear % puzzle.train.gears.size)}r"
-      :open_the_damage => "{letter(puzzle.fault.candidate.gear)}o"
-      :open => "o"
-      :other(key) => sample_keys[key % sample_keys.size]
-    })
-
-    var obedient = Player.new(player.app)
-    if screen.contains("Press o to open it.") {
-      gear = gear_before(screen, " is under its cover.") else panic("it names no gear")
-      _ = obedient.press("o")
-      expect obedient.app.bench.repair.look_at(gear) is not :hidden
-    }
-
-    if screen.cut_text("press r to replace ") is (_, some(name)) {
-      _ = obedient.press("r")
-      expect obedient.app.bench.repair.look_at(Int(name[0]) - Int('A')) is :replaced
-    }
   }
 }
