@@ -185,7 +185,7 @@ test "the screen follows the rules, whatever is played" (seed: u32, moves: Moves
   check_game(job_for(seed), seed, moves)
 }
 
-test "and when each job is won, lost or left half mended" {
+test "the screen follows the rules when each job is won, lost or left half mended" {
   (first, second) = (Target.damage(0), Target.damage(1))
   listen = [Move.wind(:forward), :idle(5), :wind(:back)]
   ending: List<Move> = each(
@@ -198,7 +198,7 @@ test "and when each job is won, lost or left half mended" {
   check_game(each(1..=job_count), seed: each(0, 1), moves: listen + ending + listen)
 }
 
-test "and when Edda is asked about every gear, at each stage of a job" {
+test "the screen follows the rules when Edda is asked about every gear, at each stage of a job" {
   (first, second) = (Target.damage(0), Target.damage(1))
   ask_all = List.filled_by(11, gear => Move.ask(:gear(u8(gear))))
   stages: List<Move> = each(

@@ -28,7 +28,7 @@ test "the help says when Edda costs a star" {
   expect player.press("?").contains("That costs a star only for a hidden gear.")
 }
 
-test "in the help, q only closes it" {
+test "q only closes the help, and doesn't ask to quit" {
   var player = begin(job: 3, seed: 1)
   bench = player.press("")
   expect player.press(each("?qy", "? qy")) == bench and not player.session.has_quit()
@@ -42,7 +42,7 @@ test "Shift-Tab, Shift-→, Alt-x and Ctrl-A close either page of the help" {
   expect player.app.bench.selected == 0 and player.app.bench.repair.step == 0
 }
 
-test "and so does Backspace as Ctrl-H, which leaves the figure alone" {
+test "Backspace as Ctrl-H closes the help, and leaves the figure alone" {
   var player = begin(job: 3, seed: 1)
   bench = player.press("D28\x0828")
   expect bench.contains("┗turn 28━") and player.press("?\x08") == bench

@@ -45,7 +45,7 @@ test "a jump follows a limp each way, and never stays where it is" {
   expect [17, 5, 2, 1, -11].map(from => steps_to_click(limp, from, :back)) == [12, 4, 1, 12, 4]
 }
 
-test "it may be 180 steps but no more, and the wrong way is refused before that" {
+test "a jump is at most 180 steps, and the wrong way is refused before the distance" {
   bent = Pattern { origin: 0, period: 181, quarters: [0], only_going: :back }
   expect steps_to_click(bent, -1, :back) == 180
   expect steps_to_click(bent, 0, :back) fails :too_far

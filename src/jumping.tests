@@ -119,7 +119,7 @@ test "a click that stops a jump isn't a silence, so the real fault still fits" {
   expect player.line_after("12") == "E chipped? It fits so far."
 }
 
-test "and it can be marked, even after the next jump has landed in silence" {
+test "a click that stops a jump can be marked, even after the next jump has landed in silence" {
   var player = begin(job: 1, seed: 42)
   _ = player.line_after("fmE18t]")
   expect player.reply_to("]") == "No click at step 21, going forward."
@@ -135,7 +135,7 @@ test "a jump stops at a click that its theory misses, which counts once it's mar
   expect player.line_after("m") == "F bent? No: it misses the click at step -10, going back."
 }
 
-test "the steps that it stopped short of aren't evidence until the next jump reaches them" {
+test "the steps that a jump stopped short of aren't evidence until the next jump reaches them" {
   var player = begin(job: 1, seed: 42)
   _ = player.line_after("fmE18t")
   expect player.reply_to("]") == stumble(15, "forward")
@@ -152,7 +152,7 @@ test "a worn pair's theory doesn't jump over every other click" {
     == "F and G worn? No: it misses the click at step 104, going forward."
 }
 
-test "nor does the true theory, when one mark has lined its limp up the wrong way" {
+test "a jump doesn't pass a real click when one mark has lined a limp up the wrong way" {
   var player = begin(job: 3, seed: 1)
   expect player.line_after("fmD28t") == "D chipped? It fits so far." and player.step() == 6
   expect player.reply_to("[") == stumble(-1, "back")
@@ -255,7 +255,7 @@ test "whenever the screen says why she can't jump, that's still what the jump wo
   }
 }
 
-test "after a refusal, each command says just what it would have said on a blank line" {
+test "after a jump's refusal, each command says just what it would have said on a blank line" {
   var player = begin(job: 4, seed: 0)
   _ = player.line_after(each("bm]", "bmH181t]", "bmB16ttdd]", "bmB16ttd["))
   refusal = player.reply_to("")
@@ -267,7 +267,7 @@ test "after a refusal, each command says just what it would have said on a blank
   }
 }
 
-test "that the job is over stays true, and stays on the screen" {
+test "a jump's refusal outlasts the next command if it says that the job is over" {
   var player = begin(job: 1, seed: 42)
   expect player.reply_to("Eor]A") == "This job is over. Press n for another toy."
 }

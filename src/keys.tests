@@ -30,7 +30,7 @@ test "a key does the same on the bench however the terminal sends it" {
   expect benches[0] != before.app.bench and benches.all(bench => bench == benches[0])
 }
 
-test "the keypad's keys count as any key too, though tui has no names for them" {
+test "the keypad's keys count as any key, though tui has no names for them" {
   var player = begin(job: 3, seed: 1)
   bench = player.press("")
   expect player.press(each("?", "? ", "q")) != bench
@@ -39,7 +39,7 @@ test "the keypad's keys count as any key too, though tui has no names for them" 
   expect player.press(each("\x1b[E", "\x1bOE", "\x1b[G", "\x1b[1;2E", "\x1bOq")) == bench
 }
 
-test "Ctrl-Z, Ctrl-L, a paste and a terminal's reports don't" {
+test "Ctrl-Z, Ctrl-L, a paste and a terminal's reports don't count as any key" {
   var player = begin(job: 3, seed: 1)
   before = player.press(each("?", "? ", "q"))
   bytes = each("\x1a", "\x0c", "\x1b[200~y\x1b[201~", "\x1b[I", "\x1b[?1;2c")

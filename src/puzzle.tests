@@ -18,7 +18,7 @@ test "worn teeth that never meet aren't offered" {
   expect Puzzle.offer(train, fault_of(:worn, 1, 4, 9), [], 2).covers_allowed == 2
 }
 
-test "nor is a fault that's impossible, visible, out of reach or too slow" {
+test "a fault that's impossible, visible, out of reach or too slow isn't offered" {
   train = sample_train()
   expect Puzzle.offer(train, fault_of(:chipped, 3, 12), [0], 1) fails :no_such_teeth
   expect Puzzle.offer(train, fault_of(:chipped, 3), [0, 3], 1) fails :in_plain_sight

@@ -29,7 +29,7 @@ test "q asks first, and the key that declines does nothing else" {
   expect player.session.has_quit()
 }
 
-test "a wind waits while the question is up, and then goes on" {
+test "a wind waits while she's asked about quitting, and then goes on" {
   var player = begin(job: 7, seed: 3)
   _ = player.press("f")
   expect player.wait(5).contains(" step 5\n")
@@ -61,7 +61,7 @@ test "no one key on the bench ends the game" {
   }
 }
 
-test "only y answers the question, and every other key just takes it away" {
+test "only y answers the question about quitting, and every other key just takes it away" {
   var player = begin(job: 3, seed: 1)
   before = player.press("Dr")
   bench = player.app.bench

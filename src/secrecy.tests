@@ -86,7 +86,7 @@ test "no theory gives the fault away, if the evidence is the same" {
   expect stay_alike(chipped_puzzle(), other, ["f", " "] + keys)
 }
 
-test "nor does a jump, or its refusal" {
+test "neither a jump nor its refusal gives the fault away" {
   other = twin_of_chipped_puzzle(each(:chipped, :bent))
 
   // The suspect is one toy's damaged gear, and she stays short of the next click.

@@ -11,7 +11,7 @@ test "a small terminal gets a note, and can still quit" {
   expect player.session.has_quit()
 }
 
-test "q quits when the note says so, even if the help was open" {
+test "q quits in a small terminal, even if the help was open" {
   var player = playing(chipped_puzzle())
   _ = player.press("?")
   player.session.resize((70, 24))
@@ -20,7 +20,7 @@ test "q quits when the note says so, even if the help was open" {
   expect player.session.has_quit()
 }
 
-test "a job can't be lost behind that note" {
+test "a job can't be lost while the terminal is too small" {
   var player = playing(bent_puzzle())
   player.session.resize((70, 24))
   expect player.press("Co").contains("This needs 80 × 24")
@@ -28,7 +28,7 @@ test "a job can't be lost behind that note" {
   expect player.press("").contains("Covers to open: 1 of 1")
 }
 
-test "a question that a small terminal hides waits too, and q still quits at once" {
+test "the question about quitting waits in a small terminal, where q still quits at once" {
   var player = begin(job: 3, seed: 1)
   asking = player.press("q")
   player.session.resize((70, 24))

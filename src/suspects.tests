@@ -29,7 +29,7 @@ test "a theory asks for what it needs, costs nothing, and is put away when he's 
   expect not player.press("").contains("chipped?") and not player.press("").contains("theory")
 }
 
-test "it's put away when the job is lost, too" {
+test "a theory is put away when the job is lost" {
   var player = playing(bent_puzzle())
   expect player.line_after("Cto") == "B was bent: 1 click in each turn of 16 steps, going back."
   expect player.reply_to("t") == "This job is over. Press n for another toy."
@@ -105,7 +105,7 @@ test "an open gear's real turn counts in place of the pencil" {
   expect player.line_after("DoG9") == "D and G worn? It fits so far."
 }
 
-test "and so does its real direction" {
+test "an open gear's real direction counts in place of the pencil" {
   var player = begin(job: 4, seed: 0)
   expect player.line_after("fbmBtt") == "B bent? Pencil in B's turn first."
   expect player.line_after("16d").starts_with("B bent? No:")

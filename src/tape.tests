@@ -88,7 +88,10 @@ test "a long gap's turns keep their word only if all of it fits" {
 
 type Clicks = Int where 1 <= it <= 5000
 
-test "the notes are exact and whole, whatever the gap and figure" (clicks: Clicks, figure: Figure) {
+test "the tape's notes are exact and whole, whatever the gap and figure" (
+  clicks: Clicks,
+  figure: Figure,
+) {
   gap = 24 * clicks
   rows = draw(game_with_gap(clicks, figure).bench).text().lines()
   expect rows[1].ends_with(" gap of {gap}") and rows[4].ends_with(" step {-24 - gap}")

@@ -150,7 +150,7 @@ test "Edda doesn't name the hidden driver of a gear in a window until the job is
   expect player.reply_to("Ke").starts_with("Edda: “K meshes with I, which takes 54 steps")
 }
 
-test "nor the gear that turns its shaft, until that's uncovered" {
+test "Edda doesn't name the hidden gear on a window gear's shaft until it's uncovered" {
   var player = begin(job: 5, seed: 2)
   expect player.reply_to("Ce")
     == "Edda: “C is in plain sight, and a turn takes 24 steps. "
@@ -158,7 +158,7 @@ test "nor the gear that turns its shaft, until that's uncovered" {
   expect player.reply_to("BoCe").starts_with("Edda: “C shares a shaft with B")
 }
 
-test "a gear whose cover is open is in plain sight too, and free to ask about" {
+test "a gear whose cover is open is in plain sight, and free to ask Edda about" {
   var player = begin(job: 1, seed: 42)
   screen = player.press("Eo")
   expect screen.contains("E has a chipped tooth.") and screen.contains("press r to replace E.")
@@ -168,7 +168,7 @@ test "a gear whose cover is open is in plain sight too, and free to ask about" {
   expect player.press("r").contains("Rat-a-tat-tat! ★★★")
 }
 
-test "a covered gear gets her whole working, for a star" {
+test "a covered gear gets Edda's whole working, for a star" {
   var player = begin(job: 1, seed: 42)
   expect player.reply_to("Ee").starts_with("Edda: “E meshes with C, which takes 28 steps")
   expect player.press("or").contains("Rat-a-tat-tat! ★★☆")
