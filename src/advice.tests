@@ -1,5 +1,5 @@
 // The advice that follows o and r is true, and goes at the next command.
-import ./player { Player, down, playing, sample_keys }
+import ./player { Player, begin, down, playing, sample_keys }
 import ./samples { chipped_puzzle, job_for, puzzle_for }
 import ./words { letter }
 
@@ -9,6 +9,14 @@ test "advice about one gear doesn't stay when another is chosen" {
   expect not player.press(down).contains("Press o to open it.")
   expect player.press("Do").contains("press r to replace D.")
   expect not player.press(down).contains("press r to replace D.")
+}
+
+test "advice goes at the next command, and the message above it stays until there's another" {
+  var player = begin(job: 1, seed: 42)
+  expect player.press("Er").lines()[21..23] == [" E is under its cover.", " Press o to open it."]
+  expect player.press("B").lines()[21..23] == [" E is under its cover.", ""]
+  expect player.press("r").lines()[21..23] == [" B is under its cover.", " Press o to open it."]
+  expect player.reply_to("]") == "Get a theory's clicks on the tape first."
 }
 
 test "she isn't told to open a cover when she may open no more" {

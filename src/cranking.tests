@@ -1,6 +1,6 @@
 // Cranking, winding and marking clicks, on the screen.
 import ./fault { Candidate, Direction }
-import ./player { down, left, playing, right }
+import ./player { begin, down, left, playing, right }
 import ./puzzle { Puzzle }
 import ./samples { bent_puzzle, chipped_puzzle, worn_puzzle }
 import ./train { Train }
@@ -67,6 +67,22 @@ test "another command stops the winding" {
 test "a mark goes on the last click, even after the crank has passed it" {
   var player = playing(chipped_puzzle())
   expect player.press("{right.repeat(30)} ").contains("Marked step 24.")
+}
+
+test "a mark lists only the last eight gaps" {
+  var player = begin(job: 3, seed: 1)
+  _ = player.line_after("fm".repeat(10))
+  expect player.reply_to("")
+    == "Marked step 139. Gaps between your marks: 7, 21, 7, 21, 7, 21, 7, 21."
+}
+
+test "the last click can be marked once he's mended, but not on the next toy" {
+  var player = begin(job: 1, seed: 42)
+  expect player.wind("f").contains("stumbles at step 3,")
+  expect player.press("Eor").contains("Rat-a-tat-tat!")
+  expect player.reply_to("m") == "Marked step 3. It takes two clicks to make a gap."
+  expect player.reply_to("nm")
+    == "You haven't heard a click yet. Press f or b to wind him until you do."
 }
 
 test "the tape keeps the crank and its gap in view, however far apart they are" {

@@ -159,6 +159,14 @@ test "a jump doesn't pass a real click when one mark has lined a limp up the wro
   expect player.line_after("m") == "D chipped? It fits so far."
 }
 
+test "with one mark, a limp's true theory may point at a silent step, and still fits" {
+  var player = begin(job: 3, seed: 1)
+  expect player.line_after("fmD28t") == "D chipped? It fits so far." and player.step() == 6
+  expect player.reply_to("]") == "No click at step 13, going forward."
+  expect player.line_after("") == "D chipped? It fits so far."
+  expect player.reply_to("]") == stumble(27, "forward") and player.press("").contains("CLICK!")
+}
+
 // A theory on any gear, with any figure in place of Edda's.
 data Guess { gear: u8, figure: u8?, presses: u8 }
 

@@ -46,3 +46,10 @@ test "--job chooses where to begin, and is checked" {
   Stdin.after(1s, "qy")
   expect main() == 0 and Stdout.out.contains("Agathe")
 }
+
+test "a job or a seed that's out of range ends with status 2, and the option is named" {
+  (option, value) = each(("--job", "0"), ("--seed", "4294967296"))
+  Env.arguments = [option, value]
+  expect main() == 2
+  expect Log.lines.any(line => line.contains(option))
+}

@@ -20,6 +20,13 @@ test "a pencilled figure is the player's own, right or wrong" {
   expect not player.app.bench.has_asked_edda
 }
 
+test "a figure goes on after the help or an early n, and a 0 at its start rubs it out" {
+  var player = begin(job: 3, seed: 1)
+  expect player.press("D1?x2").contains("┗turn 12━┛")
+  expect player.press("n3").contains("┗turn 123┛")
+  expect player.press("D0").contains("┗━━━━━━━━┛")
+}
+
 test "d pencils a hidden gear's direction, which Backspace leaves alone" {
   var player = begin(job: 7, seed: 3)
   expect player.reply_to("Ad") == "A is in plain sight, so its direction is already on the diagram."

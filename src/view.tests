@@ -25,6 +25,14 @@ test "the key bar shows t, and still fits" {
     == " ←→ crank  f b wind  m mark  ↑↓ gear  t test  o open  r replace  ? help  q quit"
 }
 
+test "a larger terminal has the same screen in its middle" {
+  var player = begin(job: 1, seed: 42)
+  var expected = Frame.new((100, 30))
+  expected.put_frame(10, 3, player.frame_after(""))
+  player.session.resize((100, 30))
+  expect player.frame_after("").runs() == expected.runs()
+}
+
 test "the drummer beats time with the crank, and stumbles only on a click" {
   var player = playing(chipped_puzzle())
   expect player.press("").contains("(o.o)  o")
