@@ -1,7 +1,7 @@
 // A picture of the chosen gear, or of the cover that hides it. Gears are drawn in Braille dots.
 import math { tau }
 import extra/tui { Frame }
-import ./app { Bench }
+import ./bench { Bench }
 import ./styles
 import ./train { Side, Train, opposite }
 import ./words

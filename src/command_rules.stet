@@ -1,8 +1,8 @@
 // What each command has to do to the crank, the covers and the gears. Only the claims use these.
-part of app
+part of bench
 
 // If the crank has reached a click, then it's still there, and he's stumbling.
-spec fn has_shown_every_click(before: Bench, after: Bench) -> Bool {
+pub spec fn has_shown_every_click(before: Bench, after: Bench) -> Bool {
   (from, to) = (before.repair.step, after.repair.step)
   direction: Direction = if from < to { :forward } else { :back }
   every step: Int {
@@ -13,7 +13,7 @@ spec fn has_shown_every_click(before: Bench, after: Bench) -> Bool {
 }
 
 // All that a command does to the crank, the covers and the gears.
-spec fn has_obeyed(before: Bench, command: Command, after: Bench) -> Bool {
+pub spec fn has_obeyed(before: Bench, command: Command, after: Bench) -> Bool {
   has_cranked = match command {
     :crank(direction) => has_stepped(before, direction, after)
     :jump(direction) => has_jumped(before, direction, after)
@@ -42,7 +42,7 @@ spec fn has_stepped(before: Bench, direction: Direction, after: Bench) -> Bool {
 
 // A winding takes one step and counts it. It stops at a click, and otherwise only if he'd never
 // stumble, however far she cranked that way.
-spec fn has_wound(before: Bench, after: Bench) -> Bool {
+pub spec fn has_wound(before: Bench, after: Bench) -> Bool {
   Winding { direction, steps_taken } = before.winding else return after == before
   has_stepped(before, direction, after)
     and if after.winding is some(winding) {

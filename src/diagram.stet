@@ -1,6 +1,6 @@
 // The diagram: a box for each gear, joined by its meshes and shafts.
 import extra/tui { Frame, Style }
-import ./app { Bench }
+import ./bench { Bench }
 import ./styles
 import ./train { Gear, Side }
 import ./words

@@ -1,7 +1,7 @@
 // Checks that the gears on the screen turn as the model's do. Angles are in turns, clockwise from
 // the top.
 import math { tau }
-import ./app { Bench }
+import ./bench { Bench }
 import ./close_up
 import ./diagram
 import ./fault { Direction }

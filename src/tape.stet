@@ -1,7 +1,7 @@
 // The paper tape, which shows the marks, the gaps between them and the crank along one line of
 // steps.
 import extra/tui { Frame, Style }
-import ./app { Bench }
+import ./bench { Bench }
 import ./notebook { Mark }
 import ./styles
 import ./theory { Pattern }

@@ -1,4 +1,5 @@
-import ./app { App, Command }
+import ./app { App }
+import ./bench { Command }
 import ./fault { Direction }
 import ./notebook { Figure }
 import ./player { finish_wind }

@@ -1,5 +1,5 @@
 // What the player can rely on when she tries a theory. Only the proofs use these.
-part of app
+part of bench
 
 // Whether she has pencilled the right turn for each of the suspect's gears that's hidden, and for a
 // bent tooth the right direction.

@@ -1,7 +1,8 @@
 // What the screen shows, and what each key does.
 import extra/term_ui as ui
 import extra/tui { Event, Frame, Key, Style }
-import ./app { App, Bench, Command }
+import ./app { App }
+import ./bench { Bench, Command }
 import ./close_up
 import ./diagram
 import ./drummer

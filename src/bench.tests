@@ -1,3 +1,4 @@
+import ./app { App }
 import ./fault { candidates }
 import ./model
 import ./player { finish_wind }
