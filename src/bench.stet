@@ -7,6 +7,7 @@ import ./jobs { Job, JobNumber }
 import ./jump
 import ./notebook { Figure, Notebook, Observation }
 import ./puzzle
+import ./remark { Remark }
 import ./repair { Click, Repair }
 import ./theory { Belief, Verdict }
 import ./words
@@ -38,12 +39,10 @@ pub type Bench {
   pub readonly selected: Size = 0,
   pub readonly suspect: Candidate? = none,  // the theory that she's trying
   pub readonly is_stumbling: Bool = false,  // it clicked on the step that it last took
-  pub readonly message: Text,
-  pub readonly advice: Text = "",  // follows the message, until the next command
+  pub readonly remark: Remark,
   pub readonly has_asked_edda: Bool = false,
   pub readonly steps_marched: Size = 0,  // in celebration, with the crank at rest
   is_typing: Bool = false,               // the last command was a digit
-  is_message_brief: Bool = false,        // any command could make it false, so it goes at the next
 }
   // No command changes the toy or its fault.
   claim every method { @repair.is_same_toy(old @repair) }
@@ -80,12 +79,7 @@ pub type Bench {
   }
 
 pub fn Bench.new(number: JobNumber, take repair: Repair) -> Bench {
-  Bench { number, repair, message: words.welcome(jobs.job(number)) }
-}
-
-// Returns all that the café is saying to her.
-pub fn Bench.remarks(self) -> Text {
-  if @advice.is_empty() { @message } else { "{@message}\n{@advice}" }
+  Bench { number, repair, remark: :lasting(words.welcome(jobs.job(number))) }
 }
 
 pub fn Bench.job(self) -> Job { jobs.job(@number) }
@@ -123,20 +117,20 @@ pub fn Bench.apply(edit self, command: Command) {
   claim has_obeyed(old self, command, self)
 
   count = @repair.gear_count()
-  if @winding is not none or @is_message_brief { @message = "" }
-  (@winding, @is_message_brief) = (none, false)
+  @remark.expire()
+  @winding = none
   match command {
     :crank(direction) => @crank(direction)
     :wind(direction) => {
       @winding = Winding { direction }
-      @message = words.winding(direction)
+      @remark = :brief(words.winding(direction))
     }
     :jump(direction) => {
       // Stopping the wind made no difference to the verdict.
       proof if @suspect is some(suspect) { a_theory_never_peeks(old self, self, suspect) }
       @jump(direction) catch refusal {
-        @message = words.jump_refused(refusal, direction)
-        @is_message_brief = refusal is not :job_is_over
+        reason = words.jump_refused(refusal, direction)
+        @remark = if refusal is :job_is_over { :lasting(reason) } else { :brief(reason) }
       }
     }
     :mark => @mark()
@@ -148,17 +142,12 @@ pub fn Bench.apply(edit self, command: Command) {
     :next_direction => @next_direction()
     :next_theory => @next_theory()
     :ask_edda => @ask_edda()
-    :open_cover => @open_cover() catch refusal { @message = words.refused(refusal, @selected) }
-    :replace_gear => @replace_gear() catch refusal { @message = words.refused(refusal, @selected) }
+    :open_cover => @open_cover() catch refusal { @advise(words.refused(refusal, @selected)) }
+    :replace_gear => @replace_gear() catch refusal { @advise(words.refused(refusal, @selected)) }
   }
 
   if @repair.outcome() is not :in_progress { @suspect = none }
   @is_typing = command is :type_digit(_)
-  @advice = if command is :open_cover | :replace_gear {
-    words.advice(@repair, @selected)
-  } else {
-    ""
-  }
 }
 
 // Takes the next step of a winding, which stops at a click, or once no click can be coming.
@@ -171,7 +160,7 @@ pub fn Bench.tick(edit self) {
   if @is_stumbling { return }
   if steps_taken + 1 == puzzle.max_cycle {
     proof repair.a_long_silence_lasts(@repair, direction)
-    @message = words.wind_gave_up(direction, puzzle.max_cycle)
+    @remark = :lasting(words.wind_gave_up(direction, puzzle.max_cycle))
   } else {
     @winding = Winding { direction, steps_taken: steps_taken + 1 }
   }
@@ -203,23 +192,23 @@ fn Bench.jump(edit self, direction: Direction) {
     if @is_stumbling { return }
   }
 
-  @message = words.no_click_at(@repair.step, direction)
+  @remark = :lasting(words.no_click_at(@repair.step, direction))
 }
 
 // The mark goes where the last click was, so it doesn't matter if the crank has overshot.
 fn Bench.mark(edit self) {
   if @repair.last_click is some(click) {
     @notebook.mark(click)
-    @message = words.marked(@notebook, click.step)
+    @remark = :lasting(words.marked(@notebook, click.step))
   } else {
-    @message = words.nothing_to_mark
+    @remark = :lasting(words.nothing_to_mark)
   }
 }
 
 // A digit continues the figure that's being typed, or begins a new one if that's full.
 fn Bench.type_digit(edit self, digit: Int) {
   if @repair.look_at(@selected) is not :hidden {
-    @message = words.no_need_to_pencil(@selected)
+    @remark = :lasting(words.no_need_to_pencil(@selected))
     return
   }
 
@@ -229,7 +218,7 @@ fn Bench.type_digit(edit self, digit: Int) {
 
 fn Bench.next_direction(edit self) {
   if @repair.look_at(@selected) is not :hidden {
-    @message = words.no_need_for_direction(@selected)
+    @remark = :lasting(words.no_need_for_direction(@selected))
     return
   }
 
@@ -244,7 +233,7 @@ fn Bench.next_direction(edit self) {
 
 fn Bench.next_theory(edit self) {
   if @repair.outcome() is not :in_progress {
-    @message = words.refused(:job_is_over, @selected)
+    @remark = :lasting(words.refused(:job_is_over, @selected))
     return
   }
 
@@ -262,7 +251,7 @@ table kind_after(kind: Kind?) -> Kind? {
 
 // It costs nothing to ask about a gear that shows, or once the job is over.
 fn Bench.ask_edda(edit self) {
-  @message = words.eddas_answer(@repair, @selected)
+  @remark = :lasting(words.eddas_answer(@repair, @selected))
   if @repair.look_at(@selected) is :hidden {
     gear = @repair.train().gears[@selected]
     @notebook.pencil(@selected, Figure(gear.turn()))
@@ -273,17 +262,24 @@ fn Bench.ask_edda(edit self) {
 
 fn Bench.open_cover(edit self) {
   @repair.open_cover(@selected)
-  @message = words.opened(@repair, @selected)
+  @advise(words.opened(@repair, @selected))
 }
 
 fn Bench.replace_gear(edit self) {
   @repair.replace_gear(@selected)
   @is_stumbling = false
-  @message = if @repair.outcome() is :mended {
-    words.mended(@repair.has_wasted_a_cover(), @has_asked_edda)
-  } else {
-    words.half_mended(@selected)
-  }
+  @advise(
+    if @repair.outcome() is :mended {
+      words.mended(@repair.has_wasted_a_cover(), @has_asked_edda)
+    } else {
+      words.half_mended(@selected)
+    }
+  )
+}
+
+// Says how opening or replacing went, and what she could do next with the chosen gear.
+fn Bench.advise(edit self, take message: Text) {
+  @remark = :advised(message, words.advice(@repair, @selected))
 }
 
 fn Bench.crank(edit self, direction: Direction) {
@@ -298,7 +294,7 @@ fn Bench.crank(edit self, direction: Direction) {
 
   @is_stumbling = @repair.crank(direction)
   if @is_stumbling {
-    @message = words.click(@repair.step, direction)
+    @remark = :lasting(words.click(@repair.step, direction))
   } else if not @repair.has_new_gear() {
     // A new gear stops the click, so from then on a silence says nothing about the fault.
     @notebook.note_silence(@repair.step, direction)

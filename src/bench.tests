@@ -146,8 +146,8 @@ test "a jump on any theory is cranking to its click or a real one, and the real 
     }
 
     bench.apply(:jump(trial.direction))
-    expect bench
-      == Bench { ..cranked, message: bench.message, is_message_brief: bench.is_message_brief }
+    expect bench == Bench { ..cranked, remark: bench.remark }
+    expect bench.remark is not :advised(_, _)
 
     bench.type_figure(toy.train.gears[gear].turn())
     bench.apply(:mark)

@@ -52,7 +52,7 @@ test "at any scale, a mark is over the crank, and a damaged gear's turns line up
 
     clicks.sort()
     gaps = List.filled_by(3, at => clicks[at + 1] - clicks[at])
-    expect game.bench.message.ends_with("marks: {gaps[0]}, {gaps[1]}, {gaps[2]}.")
+    expect game.bench.remark.text().ends_with("marks: {gaps[0]}, {gaps[1]}, {gaps[2]}.")
 
     text = draw(game.bench).text()
     rows = text.lines().map(line => line.pad_end(width).char_list())

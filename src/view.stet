@@ -122,7 +122,7 @@ fn draw_screen(app: App) -> Frame {
   if app.help_page is some(page) {
     help.draw(edit frame, page)
   } else {
-    message = if app.is_asking_to_quit { words.quit_question } else { app.bench.remarks() }
+    message = if app.is_asking_to_quit { words.quit_question } else { app.bench.remark.text() }
     draw_bench(edit frame, app.bench, message)
   }
 

@@ -70,7 +70,7 @@ test "whatever is pressed, every mark is a click and every message fits" (
   for choice in choices.first_items(40) {
     _ = player.press(sample_keys[choice % sample_keys.size])
     finish_wind(edit player.app)
-    expect tui.wrap([tui.Run { text: player.app.bench.remarks() }], width - 2).size <= 2
+    expect tui.wrap([tui.Run { text: player.app.bench.remark.text() }], width - 2).size <= 2
   }
 
   // Opening covers until the job ends reveals the fault. A worn pair takes two rounds to replace.
