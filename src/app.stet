@@ -6,12 +6,14 @@ import ./jobs { JobNumber }
 import ./repair { Repair }
 import ./workshop
 
+// What the keys are talking to.
+pub type Focus = bench | help(help.Page) | quit_question
+
 pub type App {
   rng: Rng,
   pub readonly bench: Bench,
   earlier_stars: Size = 0,
-  pub help_page: help.Page? = none,
-  pub is_asking_to_quit: Bool = false,
+  pub focus: Focus = :bench,
 }
   claim every method except [apply, tick, next_toy] { @bench.repair.step == old @bench.repair.step }
   claim every method except [apply, next_toy] { @bench.repair.has_same_covers(old @bench.repair) }

@@ -6,7 +6,7 @@ import ./samples { chipped_puzzle }
 test "? shows the help, and the key that closes it does nothing else" {
   var player = playing(chipped_puzzle())
   expect player.press("D?").contains("and limps if it's a corner.")
-  expect player.press("o").contains("Covers to open: 2 of 2") and player.app.help_page is none
+  expect player.press("o").contains("Covers to open: 2 of 2") and player.app.focus is :bench
   _ = player.press("?\x03")
   expect player.session.has_quit()
 }

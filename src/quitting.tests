@@ -82,7 +82,7 @@ test "a game goes just the same, however often she declines to quit" (seed: u32,
   for Turn { key, declines_with } in turns {
     _ = steady.press(sample_keys[key % sample_keys.size])
     _ = clumsy.press(sample_keys[key % sample_keys.size])
-    if declines_with is some(other) and clumsy.app.help_page is none {
+    if declines_with is some(other) and clumsy.app.focus is :bench {
       expect clumsy.reply_to("q") == question
       if clumsy.app.bench.repair.outcome() is not :mended { _ = clumsy.wait(2) }  // He'd march.
       _ = clumsy.press(sample_keys[other % sample_keys.size])

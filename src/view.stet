@@ -26,9 +26,13 @@ pub fn show(edit app: App) {
       frame.put_frame((frame.columns - width) / 2, (frame.rows - height) / 2, draw_screen(app))
     })
 
-    if app.help_page is not none { return handle_help(edit app) }
-    if app.bench.repair.outcome() is :mended and ui.every("march", marching_beat) { app.march() }
-    if app.is_asking_to_quit { handle_question(edit app) } else { handle_bench(edit app) }
+    is_marching = app.bench.repair.outcome() is :mended and app.focus is not :help(_)
+    if is_marching and ui.every("march", marching_beat) { app.march() }
+    match app.focus {
+      :bench => handle_bench(edit app)
+      :help(page) => handle_help(edit app, page)
+      :quit_question => handle_question(edit app)
+    }
   })
 }
 
@@ -54,11 +58,11 @@ fn is_from_keypad(bytes: [u8]) -> Bool {
   bytes.starts_with("\x1bO") or (bytes.starts_with("\x1b[") and bytes.last() is some('E' | 'G'))
 }
 
-fn handle_help(edit app: App) {
+fn handle_help(edit app: App, page: help.Page) {
   ui.on_event(event => {
     if not is_any_key(event) { return false }
-    turns_page = app.help_page == :basics and event is :key(:char(' '), :plain)
-    app.help_page = if turns_page { :theories } else { none }
+    turns_page = page is :basics and event is :key(:char(' '), :plain)
+    app.focus = if turns_page { :help(:theories) } else { :bench }
     true
   })
 }
@@ -67,7 +71,7 @@ fn handle_help(edit app: App) {
 fn handle_question(edit app: App) {
   ui.on_event(event => {
     if not is_any_key(event) { return false }
-    if event is :key(:char('y'), :plain) { ui.quit() } else { app.is_asking_to_quit = false }
+    if event is :key(:char('y'), :plain) { ui.quit() } else { app.focus = :bench }
     true
   })
 }
@@ -75,8 +79,8 @@ fn handle_question(edit app: App) {
 fn handle_bench(edit app: App) {
   if app.bench.winding is not none and ui.every("wind", winding_beat) { app.tick() }
   if ui.is_pressed(:char('n')) { app.next_toy() }
-  if ui.is_pressed(:char('?')) { app.help_page = :basics }
-  if ui.is_pressed(:char('q')) { app.is_asking_to_quit = true }
+  if ui.is_pressed(:char('?')) { app.focus = :help(:basics) }
+  if ui.is_pressed(:char('q')) { app.focus = :quit_question }
   ui.intercept_keys(event => {
     key: Key = match event {
       :key(plain, :plain) => plain
@@ -119,11 +123,10 @@ fn draw_screen(app: App) -> Frame {
     + "Covers to open: {repair.covers_left()} of {repair.covers_allowed()} "
   frame.put(0, 0, status.pad_start(width), styles.banner)
   frame.put(1, 0, "The Click in the Clockwork", styles.banner)
-  if app.help_page is some(page) {
-    help.draw(edit frame, page)
-  } else {
-    message = if app.is_asking_to_quit { words.quit_question } else { app.bench.remark.text() }
-    draw_bench(edit frame, app.bench, message)
+  match app.focus {
+    :bench => draw_bench(edit frame, app.bench, app.bench.remark.text())
+    :help(page) => help.draw(edit frame, page)
+    :quit_question => draw_bench(edit frame, app.bench, words.quit_question)
   }
 
   frame
