@@ -180,8 +180,7 @@ fn Bench.jump(edit self, direction: Direction) {
 
   if @repair.outcome() is not :in_progress { fail jump.Refusal.job_is_over }
   suspect = @suspect else fail jump.Refusal.nothing_on_tape
-  :refuted(pattern, _) | :fits(pattern) =
-    @verdict_on(suspect) else fail jump.Refusal.nothing_on_tape
+  pattern = @verdict_on(suspect).pattern() else fail jump.Refusal.nothing_on_tape
   steps = jump.steps_to_click(pattern, @repair.step, direction)
   for taken in 0..steps {
     invariant @winding is none and jump.distance(old @repair.step, @repair.step, direction) == taken

@@ -63,8 +63,7 @@ pub fn draw(bench: Bench) -> Frame {
     frame.put(note_column, 1, "gap of {gap.size()}", styles.strong)
   }
 
-  if bench.suspect is some(suspect)
-      and bench.verdict_on(suspect) is :refuted(pattern, _) | :fits(pattern) {
+  if bench.suspect is some(suspect) and bench.verdict_on(suspect).pattern() is some(pattern) {
     frame.put(0, 2, "theory", styles.faint)
     draw_theory(edit strip, window, pattern)
   }

@@ -30,6 +30,14 @@ pub type Verdict =
   | refuted(Pattern, Observation)
   | fits(Pattern)
 
+// Returns where the theory would click, or none if the verdict stops short of lining it up.
+pub fn Verdict.pattern(self) -> read Pattern? {
+  match self {
+    :refuted(pattern, _) | :fits(pattern) => pattern
+    :needs_turn(_) | :needs_direction(_) | :between_steps | :needs_mark => none
+  }
+}
+
 pub fn Pattern.sounds_going(self, direction: Direction) -> Bool {
   @only_going is none or @only_going == direction
 }
@@ -113,7 +121,7 @@ fn ways_to_line_up(train: Train, suspect: Candidate) -> List<List<Int>> {
   claim are_lineups(train, suspect, result)
 
   if suspect.kind is :worn { return [[0]] }
-  meshes = Side.all.filter(side => train.has_mesh(suspect.gear, side))
+  meshes = train.meshed_sides(suspect.gear)
   if meshes.is_empty() { return [[]] }  // It would never click.
   meshes.map(from => quarters_to_meshes(train, suspect.gear, from))
 }

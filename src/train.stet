@@ -142,6 +142,13 @@ pub fn Train.has_mesh(self, gear: Size, side: Side) -> Bool {
     or @gears.any(other => other.drive == :mesh(gear, opposite(side)))
 }
 
+// Returns the sides of a gear that have a mesh, clockwise from the top.
+pub fn Train.meshed_sides(self, gear: Size) -> List<Side> {
+  require gear < @gears.size
+
+  Side.all.filter(side => @has_mesh(gear, side))
+}
+
 // Whether a whole number of teeth lies between any two of a gear's meshes. Each side is then
 // exactly a quarter turn from the next, as a theory takes it to be.
 pub spec fn Train.has_square_meshes(self, gear: Size) -> Bool {

@@ -25,8 +25,8 @@ test "positions are exact however far the crank has gone" {
 
 test "a gear knows its meshes, and a shaft isn't one" {
   train = sample_train()
-  expect Side.all.filter(side => train.has_mesh(1, side)) == [:left]
-  expect Side.all.filter(side => train.has_mesh(2, side)) == [:right, :bottom]
+  expect train.meshed_sides(1) == [:left]
+  expect train.meshed_sides(2) == [:right, :bottom]
 }
 
 test "a gear that's too slow, or whose teeth fall between steps, is refused" {

@@ -93,7 +93,7 @@ fn random_train(edit rng: Rng, job: Job) -> Train {
 fn suits(train: Train, candidate: Candidate, job: Job) -> Bool {
   gear = train.gears[candidate.gear]
   if job.is_deep and gear.pace == 1 { return false }
-  meshes = Side.all.filter(side => train.has_mesh(candidate.gear, side))
+  meshes = train.meshed_sides(candidate.gear)
   match job.theme {
     :even_beat => candidate.kind is :chipped and meshes.size == 1
     :limp => candidate.kind is :chipped and meshes.size == 2 and meshes[1] != opposite(meshes[0])
@@ -108,7 +108,7 @@ fn suits(train: Train, candidate: Candidate, job: Job) -> Bool {
 // Returns the gaps between the clicks of one damaged tooth. A gear has only four sides, so these
 // settle its whole rhythm.
 fn gaps(train: Train, gear: Size) -> Set<Int> {
-  sides = Side.all.filter(side => train.has_mesh(gear, side)).map(side => Int(side))
+  sides = train.meshed_sides(gear).map(side => Int(side))
   Set.of(List.filled_by(sides.size, at => {
     next = if at + 1 < sides.size { sides[at + 1] } else { sides[0] + 4 }
     (next - sides[at]) * train.gears[gear].turn() / 4
