@@ -1,4 +1,10 @@
-// Facts about multiples, for the proofs.
+// The least common multiple, and facts about multiples for the proofs.
+
+pub fn least_common_multiple(a: Int, b: Int) -> Int {
+  require a > 0, b > 0
+
+  a * b / a.gcd(b)
+}
 
 pub spec fn divides(divisor: Int, n: Int) -> Bool { divisor > 0 and n.floor_mod(divisor) == 0 }
 
@@ -25,7 +31,7 @@ pub proof fn common_multiple(a: Int, b: Int, factor: Int) {
 }
 
 // Dividing it by the greatest common factor leaves a number that divides all their multiples.
-pub proof fn least_common_multiple(a: Int, b: Int, n: Int) {
+pub proof fn the_least_divides_the_rest(a: Int, b: Int, n: Int) {
   require a > 0, b > 0, a * b <= Int.max_value()
 
   spec least = a * b / a.gcd(b)

@@ -5,7 +5,7 @@
 part theory_rules
 
 import ./fault { Candidate, Direction, Fault }
-import ./multiples { divides }
+import ./multiples { divides, least_common_multiple }
 import ./notebook { Figure, Notebook, Observation }
 import ./train { Gear, Side, Train, opposite }
 
@@ -84,10 +84,11 @@ pub fn judge(train: Train, suspect: Candidate, beliefs: [Belief], notebook: Note
     could_explain(train, suspect, notebook)
   }
 
-  partner_turn = if suspect.kind is :worn and train.gears[suspect.gear].drive is :mesh(driver, _) {
+  drive = train.gears[suspect.gear].drive
+  partner_turn: Figure? = if suspect.kind is :worn and drive is :mesh(driver, _) {
     beliefs[driver].turn else return :needs_turn(driver)
   } else {
-    1
+    none
   }
 
   turn = beliefs[suspect.gear].turn else return :needs_turn(suspect.gear)
@@ -98,7 +99,8 @@ pub fn judge(train: Train, suspect: Candidate, beliefs: [Belief], notebook: Note
     none
   }
 
-  period = turn * partner_turn / turn.gcd(partner_turn)
+  // A worn pair meets again when both gears have made whole turns. One tooth needs only its own.
+  period = if partner_turn is some(other) { least_common_multiple(turn, other) } else { turn }
   lineups = ways_to_line_up(train, suspect)
   proof gaps_are_whole(train, suspect, lineups, period)
   if lineups.any(quarters => quarters.any(quarter => quarter * period % 4 != 0)) {
