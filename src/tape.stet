@@ -15,6 +15,11 @@ const label_width = 8
 const length = 54
 const note_column = label_width + length + 1
 
+// The rows that never move. The two rulers and the crank follow them.
+const gaps_row = 0
+const clicks_row = 1
+const theory_row = 2  // only while a theory is named
+
 // The part of the tape that's in view.
 data Window { first_step: Int, steps_per_column: Int }
 
@@ -44,11 +49,12 @@ pub fn draw(bench: Bench) -> Frame {
   window = window_for(bench)
 
   // A theory keeps its row even with nothing to draw, so the tape stays still as a figure is typed.
-  ruler_row = if bench.suspect is none { 2 } else { 3 }
-  crank_row = ruler_row + 2
+  gear_row = if bench.suspect is none { clicks_row + 1 } else { theory_row + 1 }
+  driver_row = gear_row + 1
+  crank_row = driver_row + 1
   var frame = Frame.new((width, height)), strip = Frame.new((length, height))
-  frame.put(0, 0, "gaps", styles.faint)
-  frame.put(0, 1, "clicks", styles.faint)
+  frame.put(0, gaps_row, "gaps", styles.faint)
+  frame.put(0, clicks_row, "clicks", styles.faint)
   frame.put(0, crank_row, "crank", styles.faint)
   draw_marks(edit strip, window, bench.notebook.marks)
   for column in 0..length {
@@ -60,18 +66,18 @@ pub fn draw(bench: Bench) -> Frame {
   strip.put(window.column(bench.repair.step), crank_row, "▲", styles.strong)
   frame.put(note_column, crank_row, "step {bench.repair.step}", styles.strong)
   if bench.notebook.gap_at(bench.repair.step) is some(gap) {
-    frame.put(note_column, 1, "gap of {gap.size()}", styles.strong)
+    frame.put(note_column, clicks_row, "gap of {gap.size()}", styles.strong)
   }
 
   if bench.suspect is some(suspect) and bench.verdict_on(suspect).pattern() is some(pattern) {
-    frame.put(0, 2, "theory", styles.faint)
+    frame.put(0, theory_row, "theory", styles.faint)
     draw_theory(edit strip, window, pattern)
   }
 
   // A gear and its driver are the two that could be a worn pair.
-  draw_ruler(edit frame, edit strip, ruler_row, window, bench, bench.selected)
+  draw_ruler(edit frame, edit strip, gear_row, window, bench, bench.selected)
   if bench.repair.train().gears[bench.selected].driver() is some(driver) {
-    draw_ruler(edit frame, edit strip, ruler_row + 1, window, bench, driver)
+    draw_ruler(edit frame, edit strip, driver_row, window, bench, driver)
   }
 
   frame.put_frame(label_width, 0, strip)
@@ -79,10 +85,10 @@ pub fn draw(bench: Bench) -> Frame {
 }
 
 fn draw_marks(edit strip: Frame, window: Window, marks: [Mark]) {
-  strip.put(0, 1, "─".repeat(length), styles.faint)
+  strip.put(0, clicks_row, "─".repeat(length), styles.faint)
   for at, mark in marks {
     column = window.column(mark.step)
-    strip.put(column, 1, symbol(mark.going_forward, mark.going_back), styles.alarm)
+    strip.put(column, clicks_row, symbol(mark.going_forward, mark.going_back), styles.alarm)
     if at == 0 { continue }
 
     // The size goes over the middle of what's in view of the gap, if there's room.
@@ -90,18 +96,18 @@ fn draw_marks(edit strip: Frame, window: Window, marks: [Mark]) {
     end = min(column, length)
     size = "{mark.step - marks[at - 1].step}"
     if end - start > size.size {
-      strip.put((start + end + 1 - size.size) / 2, 0, size, styles.strong)
+      strip.put((start + end + 1 - size.size) / 2, gaps_row, size, styles.strong)
     }
   }
 }
 
 fn draw_theory(edit strip: Frame, window: Window, pattern: Pattern) {
-  strip.put(0, 2, "─".repeat(length), styles.faint)
+  strip.put(0, theory_row, "─".repeat(length), styles.faint)
   click = symbol(pattern.sounds_going(:forward), pattern.sounds_going(:back))
   for quarter in pattern.quarters {
     for column in 0..length {
       if window.has_beat(column, pattern.step_at(quarter), pattern.period) {
-        strip.put(column, 2, click, styles.pencil)
+        strip.put(column, theory_row, click, styles.pencil)
       }
     }
   }

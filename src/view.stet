@@ -15,6 +15,15 @@ import ./words
 const width = 80
 const height = 24
 
+// Where each part of the screen begins, from the top.
+const banner_row = 0
+const story_row = 1
+const pictures_row = 3  // the diagram, the close-up and the drummer, side by side
+const finding_row = pictures_row + diagram.height
+const tape_row = finding_row + 1
+const remark_row = tape_row + tape.height  // it has two lines
+const keys_row = height - 1
+
 pub const winding_beat = 30ms
 pub const marching_beat = 80ms
 
@@ -121,8 +130,8 @@ fn draw_screen(app: App) -> Frame {
   repair = app.bench.repair
   status = "Job {app.bench.number}    ★ {app.stars()}    "
     + "Covers to open: {repair.covers_left()} of {repair.covers_allowed()} "
-  frame.put(0, 0, status.pad_start(width), styles.banner)
-  frame.put(1, 0, "The Click in the Clockwork", styles.banner)
+  frame.put(0, banner_row, status.pad_start(width), styles.banner)
+  frame.put(1, banner_row, "The Click in the Clockwork", styles.banner)
   match app.focus {
     :bench => draw_bench(edit frame, app.bench, app.bench.remark.text())
     :help(page) => help.draw(edit frame, page)
@@ -134,30 +143,21 @@ fn draw_screen(app: App) -> Frame {
 
 fn draw_bench(edit frame: Frame, bench: Bench, message: Str) {
   job = bench.job()
-  is_mended = bench.repair.outcome() is :mended
-  frame.put(1, 1, "{job.owner}: “{if is_mended { job.thanks } else { job.story }}”", styles.speech)
-  if bench.repair.revealed_fault() is some(fault) {
-    style = if is_mended { styles.good } else { styles.alarm }
-    frame.put(1, 14, words.diagnosis(bench.repair.train(), fault), style)
-  }
-
-  if bench.suspect is some(suspect) {
-    verdict = bench.verdict_on(suspect)
-    line = words.theory_line(bench.repair.train(), suspect, verdict)
-    frame.put(1, 14, line, verdict_style(verdict))
-  }
+  speech = if bench.repair.outcome() is :mended { job.thanks } else { job.story }
+  frame.put(1, story_row, "{job.owner}: “{speech}”", styles.speech)
+  draw_finding(edit frame, bench)
 
   beat = drummer.pose_at(bench.repair.step + bench.steps_marched)
-  frame.put_frame(1, 3, diagram.draw(bench))
-  frame.put_frame(diagram.width + 2, 3, close_up.draw(bench))
+  frame.put_frame(1, pictures_row, diagram.draw(bench))
+  frame.put_frame(diagram.width + 2, pictures_row, close_up.draw(bench))
   frame.put_frame(
     diagram.width + close_up.width + 3,
-    3,
+    pictures_row,
     drummer.draw(if bench.is_stumbling { :stumble } else { beat }),
   )
-  frame.put_frame(1, 15, tape.draw(bench))
+  frame.put_frame(1, tape_row, tape.draw(bench))
   for at, line in tui.wrap([tui.Run { text: message }], width - 2) {
-    frame.put_row(1, 21 + at, line)
+    frame.put_row(1, remark_row + at, line)
   }
 
   keys = if bench.repair.outcome() is :in_progress {
@@ -166,7 +166,25 @@ fn draw_bench(edit frame: Frame, bench: Bench, message: Str) {
     "n next toy"
   }
 
-  frame.put(1, 23, "←→ crank  f b wind  m mark  ↑↓ gear  {keys}  ? help  q quit", styles.faint)
+  frame.put(
+    1,
+    keys_row,
+    "←→ crank  f b wind  m mark  ↑↓ gear  {keys}  ? help  q quit",
+    styles.faint,
+  )
+}
+
+// The diagnosis and a theory's verdict can share a row. The fault is revealed only when the job is
+// over, and that's when `Bench.apply` puts the theory away.
+fn draw_finding(edit frame: Frame, bench: Bench) {
+  if bench.repair.revealed_fault() is some(fault) {
+    style = if bench.repair.outcome() is :mended { styles.good } else { styles.alarm }
+    frame.put(1, finding_row, words.diagnosis(bench.repair.train(), fault), style)
+  } else if bench.suspect is some(suspect) {
+    verdict = bench.verdict_on(suspect)
+    line = words.theory_line(bench.repair.train(), suspect, verdict)
+    frame.put(1, finding_row, line, verdict_style(verdict))
+  }
 }
 
 fn verdict_style(verdict: Verdict) -> Style {
