@@ -73,7 +73,8 @@ pub type Bench {
       if (old @notebook).has_observed(heard) { @notebook.has_observed(heard) }
     }
   }
-  // The steps that a winding has counted were all silent.
+  // The steps that a winding has counted were all silent. 180 is spelled out on purpose, as the
+  // promise that `puzzle.max_cycle` has to keep.
   claim if @winding is some(winding) {
     winding.steps_taken < 180 and @repair.was_silent_for(winding.steps_taken, winding.direction)
   }

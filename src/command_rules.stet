@@ -53,7 +53,8 @@ pub spec fn has_wound(before: Bench, after: Bench) -> Bool {
 }
 
 // If the theory has a click within 180 steps, a jump goes to that or to a real one, whichever comes
-// first. Otherwise the crank stays, and nothing is noted.
+// first. Otherwise the crank stays, and nothing is noted. 180 is spelled out on purpose, as the
+// promise that `jump.max_steps` has to keep.
 spec fn has_jumped(before: Bench, direction: Direction, after: Bench) -> Bool {
   opaque
   from = before.repair.step

@@ -2,6 +2,9 @@
 import ./fault { Direction }
 import ./theory { Pattern }
 
+// The longest jump. This isn't the same idea as `puzzle.max_cycle`, which limits a toy's real
+// rhythm, since a pencilled rhythm can be far slower. It's as large, so that the next click of the
+// true theory is never out of reach.
 pub const max_steps = 180
 
 pub type Refusal = job_is_over | nothing_on_tape | wrong_way | too_far
@@ -25,6 +28,7 @@ pub spec fn is_next_click(pattern: Pattern, from: Int, direction: Direction, ste
 
 // Returns the steps to the pattern's first click beyond `from`, going this way.
 pub fn steps_to_click(pattern: Pattern, from: Int, direction: Direction) -> Int {
+  // 180 is spelled out on purpose, so that changing `max_steps` breaks the proof.
   claim succeeds == clicks_within(pattern, from, direction, 180)
   claim if succeeds {
     is_next_click(pattern, from, direction, from + result * direction.delta)

@@ -3,7 +3,9 @@ import ./fault { Fault }
 import ./rhythm
 import ./train { Train }
 
-// The most steps that the player has to crank for the rhythm to repeat.
+// The most steps that the player has to crank for the rhythm to repeat, and so the most that a wind
+// takes. The claims about what she's promised spell out 180 on purpose, and 360 for twice that. If
+// they named this constant, changing it would change the promise too, and they would still pass.
 pub const max_cycle = 180
 
 pub type Puzzle {

@@ -1,7 +1,8 @@
 // Rules of a repair that take more than one call to state. Only the proofs use these.
 part of repair
 
-// 180 steps without a click mean that there's none to hear in that direction.
+// 180 steps without a click mean that there's none to hear in that direction. The number is spelled
+// out on purpose, as the promise that `puzzle.max_cycle` has to keep.
 pub proof fn a_long_silence_lasts(repair: Repair, direction: Direction) {
   require repair.was_silent_for(180, direction)
 
