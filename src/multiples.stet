@@ -1,6 +1,7 @@
-// The least common multiple, and facts about multiples for the proofs.
+// Multiples, and the facts about them that the proofs need.
 
-pub fn least_common_multiple(a: Int, b: Int) -> Int {
+// Returns the least common multiple. The specs spell it out for themselves.
+pub fn lcm(a: Int, b: Int) -> Int {
   require a > 0, b > 0
 
   a * b / a.gcd(b)
@@ -31,7 +32,7 @@ pub proof fn common_multiple(a: Int, b: Int, factor: Int) {
 }
 
 // Dividing it by the greatest common factor leaves a number that divides all their multiples.
-pub proof fn the_least_divides_the_rest(a: Int, b: Int, n: Int) {
+pub proof fn least_common_multiple(a: Int, b: Int, n: Int) {
   require a > 0, b > 0, a * b <= Int.max_value()
 
   spec least = a * b / a.gcd(b)

@@ -1,6 +1,6 @@
 // What a candidate sounds like to someone who doesn't know where its teeth began.
 import ./fault { Candidate, Direction, candidates }
-import ./multiples { divides, least_common_multiple }
+import ./multiples { divides, lcm }
 import ./train { Side, Train }
 
 // Whether this many steps are whole turns of every gear that the candidate damages.
@@ -25,7 +25,7 @@ pub fn cycle(train: Train, candidate: Candidate) -> Int {
   if candidate.kind is :worn and gear.drive is :mesh(driver, _) {
     driver_turn = train.gears[driver].turn()
     proof multiples.common_multiple(gear.turn(), driver_turn, gear.turn().gcd(driver_turn))
-    least_common_multiple(gear.turn(), driver_turn)
+    lcm(gear.turn(), driver_turn)
   } else {
     gear.turn()
   }

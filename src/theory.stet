@@ -5,7 +5,7 @@
 part theory_rules
 
 import ./fault { Candidate, Direction, Fault }
-import ./multiples { divides, least_common_multiple }
+import ./multiples { divides, lcm }
 import ./notebook { Figure, Notebook, Observation }
 import ./train { Gear, Side, Train, opposite }
 
@@ -100,7 +100,7 @@ pub fn judge(train: Train, suspect: Candidate, beliefs: [Belief], notebook: Note
   }
 
   // A worn pair meets again when both gears have made whole turns. One tooth needs only its own.
-  period = if partner_turn is some(other) { least_common_multiple(turn, other) } else { turn }
+  period = if partner_turn is some(other) { lcm(turn, other) } else { turn }
   lineups = ways_to_line_up(train, suspect)
   proof gaps_are_whole(train, suspect, lineups, period)
   if lineups.any(quarters => quarters.any(quarter => quarter * period % 4 != 0)) {

@@ -290,11 +290,7 @@ proof fn follows_the_pair(
     (click, distance) = (pattern.origin + head_start, step - pattern.origin)
     comes_round(gear, fault.tooth, side, click, distance)
     comes_round(train.gears[driver], fault.driver_tooth, opposite(side), click, distance)
-    multiples.the_least_divides_the_rest(
-      gear.turn(),
-      train.gears[driver].turn(),
-      step - pattern.origin,
-    )
+    multiples.least_common_multiple(gear.turn(), train.gears[driver].turn(), step - pattern.origin)
   }
 }
 
