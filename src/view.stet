@@ -177,13 +177,13 @@ fn draw_bench(edit frame: Frame, bench: Bench, message: Str) {
 // The diagnosis and a theory's verdict can share a row. The fault is revealed only when the job is
 // over, and that's when `Bench.apply` puts the theory away.
 fn draw_finding(edit frame: Frame, bench: Bench) {
-  if bench.repair.revealed_fault() is some(fault) {
-    style = if bench.repair.outcome() is :mended { styles.good } else { styles.alarm }
-    frame.put(1, finding_row, words.diagnosis(bench.repair.train(), fault), style)
-  } else if bench.suspect is some(suspect) {
+  if bench.suspect is some(suspect) {
     verdict = bench.verdict_on(suspect)
     line = words.theory_line(bench.repair.train(), suspect, verdict)
     frame.put(1, finding_row, line, verdict_style(verdict))
+  } else if bench.repair.revealed_fault() is some(fault) {
+    style = if bench.repair.outcome() is :mended { styles.good } else { styles.alarm }
+    frame.put(1, finding_row, words.diagnosis(bench.repair.train(), fault), style)
   }
 }
 
